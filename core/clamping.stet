@@ -1,0 +1,76 @@
+// The rule itself: what changes do to a level that has a floor and a ceiling.
+
+pub data Limits { floor: Int, ceiling: Int } where floor <= ceiling
+
+// What came of some changes. The totals are i128s, since two Ints can add up to more than an Int.
+pub data Outcome {
+  level: Int,           // The level after the last of them.
+  spill: i128 = 0,      // How much overflowed the ceiling.
+  shortfall: i128 = 0,  // How much went unmet at the floor.
+}
+
+// Applies one more change.
+pub fn Limits.apply(self, before: Outcome, change: Int) -> Outcome {
+  wanted = i128(before.level) + change
+  level = wanted.clamp(@floor, @ceiling)
+  Outcome {
+    level: Int(level),
+    spill: before.spill + max(wanted - level, 0),
+    shortfall: before.shortfall + max(level - wanted, 0),
+  }
+}
+
+// Applies more changes, one at a time.
+pub fn Limits.apply_each(self, before: Outcome, changes: [Int]) -> Outcome {
+  claim exact(result) == replay(self, exact(before), changes)
+
+  var outcome = before
+  for done, change in changes {
+    invariant exact(outcome) == replay(self, exact(before), changes[..done])
+
+    outcome = @apply(outcome, change)
+  }
+
+  outcome
+}
+
+// An Outcome for claims, whose numbers have no bounds.
+pub spec data Exact { level: Int, spill: Int = 0, shortfall: Int = 0 }
+
+pub spec fn exact(outcome: Outcome) -> Exact {
+  Exact { level: outcome.level, spill: outcome.spill, shortfall: outcome.shortfall }
+}
+
+// The definition of a right answer: apply the changes one at a time, and clamp after each. It
+// deliberately shares no code with what it judges.
+pub spec fn replay(limits: Limits, start: Exact, changes: [Int]) -> Exact {
+  change = changes.last() else return start
+  before = replay(limits, start, changes[..changes.size - 1])
+  wanted = before.level + change
+  if wanted > limits.ceiling {
+    Exact { ..before, level: limits.ceiling, spill: before.spill + wanted - limits.ceiling }
+  } else if wanted < limits.floor {
+    Exact { ..before, level: limits.floor, shortfall: before.shortfall + limits.floor - wanted }
+  } else {
+    Exact { ..before, level: wanted }
+  }
+}
+
+// The level stays within the limits, the totals never fall, and nothing is lost or made up.
+pub proof fn replay_conserves(limits: Limits, start: Exact, changes: [Int]) {
+  spec end = replay(limits, start, changes)
+
+  claim if limits.floor <= start.level <= limits.ceiling {
+    limits.floor <= end.level <= limits.ceiling
+  }
+
+  claim end.spill >= start.spill and end.shortfall >= start.shortfall
+  claim end.level
+    == start.level + changes.sum() - (end.spill - start.spill) + (end.shortfall - start.shortfall)
+}
+
+// A replay can stop anywhere, and carry on from there.
+pub proof fn replay_resumes(limits: Limits, start: Exact, first: [Int], second: [Int]) {
+  claim replay(limits, start, first + second)
+    == replay(limits, replay(limits, start, first), second)
+}
