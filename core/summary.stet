@@ -1,0 +1,89 @@
+// What a run of changes does to any level, in constant space.
+//
+// It's enough to know what the run does to an empty tank and to a full one. Each unit that's added
+// to the starting level first meets some of the shortfall. When there's no more that it can meet,
+// it lasts to the end, and when there's no room for that, it spills.
+
+import ./clamping { Exact, Limits, Outcome, exact, replay, replay_resumes }
+
+pub type Summary {
+  from_floor: Outcome,
+  from_ceiling: Outcome,
+  pub readonly limits: ProofOnly<Limits>,
+  pub readonly changes: ProofOnly<List<Int>>,
+}
+  claim exact(@from_floor) == replay(@limits, Exact { level: @limits.floor }, @changes)
+  claim exact(@from_ceiling) == replay(@limits, Exact { level: @limits.ceiling }, @changes)
+
+pub fn Summary.of(limits: Limits, changes: [Int]) -> Summary {
+  claim result.limits == limits and result.changes == changes
+
+  Summary {
+    from_floor: limits.apply_each(Outcome { level: limits.floor }, changes),
+    from_ceiling: limits.apply_each(Outcome { level: limits.ceiling }, changes),
+    limits: proof_only(limits),
+    changes: proof_only(changes),
+  }
+}
+
+// Applies the whole run at once.
+pub fn Summary.apply(self, limits: Limits, before: Outcome) -> Outcome {
+  proved require limits == @limits and limits.floor <= before.level <= limits.ceiling
+  claim exact(result) == replay(limits, exact(before), @changes)
+  claim limits.floor <= result.level <= limits.ceiling
+
+  proof extremes_decide(limits, exact(before), @changes)
+  stock = i128(before.level) - limits.floor
+  room = i128(limits.ceiling) - before.level
+  spill = max(@from_floor.spill, @from_ceiling.spill - room)
+  shortfall = max(@from_ceiling.shortfall, @from_floor.shortfall - stock)
+  kept = stock - (spill - @from_floor.spill) - (@from_floor.shortfall - shortfall)
+  Outcome {
+    level: Int(@from_floor.level + kept),
+    spill: before.spill + spill,
+    shortfall: before.shortfall + shortfall,
+  }
+}
+
+// Summarizes this run followed by the next one.
+pub fn Summary.then(self, limits: Limits, next: Summary) -> Summary {
+  proved require limits == @limits and limits == next.limits
+  claim result.limits == limits and result.changes == @changes + next.changes
+
+  proof {
+    extremes_decide(limits, Exact { level: limits.floor }, @changes)
+    replay_resumes(limits, Exact { level: limits.floor }, @changes, next.changes)
+    replay_resumes(limits, Exact { level: limits.ceiling }, @changes, next.changes)
+  }
+
+  Summary {
+    from_floor: next.apply(limits, @from_floor),
+    from_ceiling: next.apply(limits, @from_ceiling),
+    limits: proof_only(limits),
+    changes: proof_only(@changes + next.changes),
+  }
+}
+
+// The replays from the two limits decide the replay from any level between them.
+proof fn extremes_decide(limits: Limits, before: Exact, changes: [Int]) {
+  require limits.floor <= before.level <= limits.ceiling
+
+  spec low = replay(limits, Exact { level: limits.floor }, changes)
+  spec high = replay(limits, Exact { level: limits.ceiling }, changes)
+  spec end = replay(limits, before, changes)
+  spec stock = before.level - limits.floor
+  spec room = limits.ceiling - before.level
+  spec spill = end.spill - before.spill
+  spec shortfall = end.shortfall - before.shortfall
+
+  claim spill == max(low.spill, high.spill - room)
+  claim shortfall == max(high.shortfall, low.shortfall - stock)
+  claim end.level - low.level == stock - (spill - low.spill) - (low.shortfall - shortfall)
+  claim high.level - end.level == room - (high.spill - spill) - (shortfall - high.shortfall)
+  claim limits.floor <= low.level <= end.level <= high.level <= limits.ceiling
+
+  // Until the two have met, the lower can't have spilled, and the higher can't have run short.
+  claim low.level == high.level or (low.spill == 0 and high.shortfall == 0)
+
+  if changes.size > 0 { extremes_decide(limits, before, changes[..changes.size - 1]) }
+}
