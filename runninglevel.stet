@@ -1,7 +1,183 @@
 // An editable sequence of gains and losses, applied to a level with a floor and a ceiling.
+//
+// Positions count from 0, and a range leaves out its end, as in a List.
 
 pub module
 
-import ./core/clamping
+import ./core/clamping { Limits, exact, replay, replay_conserves, replay_resumes }
+import ./core/tree { Tree }
 
+// What came of some changes: the `level` after the last of them, the `spill` that overflowed the
+// ceiling, and the `shortfall` that went unmet at the floor.
 pub type Outcome = clamping.Outcome
+
+// Why a level can't be set up.
+pub type BadLimits = floor_above_ceiling | start_outside_limits
+
+BadLimits is Shown {
+  fn text(self) -> Text {
+    match self {
+      :floor_above_ceiling => "the floor is above the ceiling"
+      :start_outside_limits => "the starting level is outside the limits"
+    }
+  }
+}
+
+// A position that a sequence of this size doesn't have.
+pub data BadPosition { position: Int, size: Size }
+
+BadPosition is Shown {
+  fn text(self) -> Text {
+    "position {@position} is out of range for {@size.with_noun("change", "changes")}"
+  }
+}
+
+// A range that runs backward, or past either end of a sequence of this size.
+pub data BadRange { from: Int, to: Int, size: Size }
+
+BadRange is Shown {
+  fn text(self) -> Text {
+    "{@from}..{@to} isn't a range of {@size.with_noun("change", "changes")}"
+  }
+}
+
+pub type RunningLevel { limits: Limits, pub readonly start: Int, tree: Tree }
+  claim @limits.floor <= @start <= @limits.ceiling and @tree.limits() == @limits
+
+// Takes time in proportion to the number of changes, and is quicker than pushing them.
+pub fn RunningLevel.new(floor: Int, ceiling: Int, start: Int, changes: [Int] = []) -> RunningLevel
+    fails BadLimits {
+  claim succeeds == (floor <= start <= ceiling)
+  claim if succeeds {
+    result.floor() == floor
+      and result.ceiling() == ceiling
+      and result.start == start
+      and result.history() == changes
+  }
+
+  if floor > ceiling { fail :floor_above_ceiling }
+  if not floor <= start <= ceiling { fail :start_outside_limits }
+  limits = Limits { floor, ceiling }
+  RunningLevel { limits, start, tree: Tree.of(limits, changes) }
+}
+
+pub fn RunningLevel.floor(self) -> Int { @limits.floor }
+pub fn RunningLevel.ceiling(self) -> Int { @limits.ceiling }
+
+// The number of changes.
+pub fn RunningLevel.size(self) -> Size {
+  claim result == @history().size
+
+  @tree.size
+}
+
+// The change at a position, if there is one.
+pub fn RunningLevel.get(self, position: Int) -> Int? {
+  claim result == @history().get(position)
+
+  if 0 <= position < @size() { @tree.get(position) } else { none }
+}
+
+// A copy of all the changes, in order.
+pub fn RunningLevel.changes(self) -> List<Int> {
+  claim result == @history()
+
+  var changes = List<Int>()
+  changes.reserve(@size())
+  @tree.append_to(edit changes)
+  changes
+}
+
+// The level just before the change at a position. At `size()`, it's the final level.
+pub fn RunningLevel.level_before(self, position: Int) -> Int fails BadPosition {
+  claim succeeds == (0 <= position <= @size())
+  claim if succeeds { result == @replayed(position).level }
+  claim if succeeds { @floor() <= result <= @ceiling() }
+
+  if not 0 <= position <= @size() { fail BadPosition { position, size: @size() } }
+  @after_first(position).level
+}
+
+// The level just after the change at a position, and that change's own spill and shortfall.
+pub fn RunningLevel.outcome_at(self, position: Int) -> Outcome fails BadPosition {
+  claim succeeds == (0 <= position < @size())
+  claim if succeeds { @is_outcome(result, position, position + 1) }
+  claim if succeeds { @floor() <= result.level <= @ceiling() }
+
+  change = @get(position) else fail BadPosition { position, size: @size() }
+  @limits.apply(Outcome { level: @after_first(position).level }, change)
+}
+
+// The level at the end of the range `from..to`, and the total spill and shortfall of its changes.
+pub fn RunningLevel.outcome_between(self, from: Int, to: Int) -> Outcome fails BadRange {
+  claim succeeds == (0 <= from <= to <= @size())
+  claim if succeeds { @is_outcome(result, from, to) }
+  claim if succeeds {
+    @floor() <= result.level <= @ceiling() and result.spill >= 0 and result.shortfall >= 0
+  }
+
+  // Nothing is lost or made up.
+  claim if succeeds {
+    result.level
+      == @replayed(from).level + @history()[from..to].sum() - result.spill + result.shortfall
+  }
+
+  if not 0 <= from <= to <= @size() { fail BadRange { from, to, size: @size() } }
+  proof {
+    prove @history()[..to] == @history()[..from] + @history()[from..to]
+    replay_resumes(@limits, Exact { level: @start }, @history()[..from], @history()[from..to])
+    replay_conserves(@limits, @replayed(from), @history()[from..to])
+  }
+
+  (before, after) = (@after_first(from), @after_first(to))
+  Outcome {
+    level: after.level,
+    spill: after.spill - before.spill,
+    shortfall: after.shortfall - before.shortfall,
+  }
+}
+
+// The final level, and the total spill and shortfall of all the changes. It takes constant time.
+pub fn RunningLevel.final_outcome(self) -> Outcome {
+  claim @is_outcome(result, 0, @size())
+  claim @floor() <= result.level <= @ceiling()
+
+  // Nothing is lost or made up.
+  claim result.level == @start + @history().sum() - result.spill + result.shortfall
+
+  proof replay_conserves(@limits, Exact { level: @start }, @history())
+  @tree.summary.apply(@limits, Outcome { level: @start })
+}
+
+fn RunningLevel.after_first(self, count: Size) -> Outcome {
+  proved require count <= @size()
+  claim exact(result) == @replayed(count)
+  claim @floor() <= result.level <= @ceiling()
+
+  proof replay_conserves(@limits, Exact { level: @start }, @history()[..count])
+  @tree.apply_first(@limits, Outcome { level: @start }, count)
+}
+
+// The claims above are written in terms of these definitions, which are never compiled.
+
+// An Outcome whose numbers have no bounds.
+pub type Exact = clamping.Exact
+
+// All the changes, in order.
+pub spec fn RunningLevel.history(self) -> [Int] { @tree.changes() }
+
+// What comes of applying the first `count` changes one at a time, and clamping after each.
+pub spec fn RunningLevel.replayed(self, count: Int) -> Exact {
+  require 0 <= count <= @history().size
+
+  replay(@limits, Exact { level: @start }, @history()[..count])
+}
+
+// Whether an outcome has the replay's level at `to`, and what its totals gained since `from`.
+pub spec fn RunningLevel.is_outcome(self, outcome: Outcome, from: Int, to: Int) -> Bool {
+  require 0 <= from <= to <= @history().size
+
+  outcome.level == @replayed(to).level
+    and outcome.spill == @replayed(to).spill - @replayed(from).spill
+    and outcome.shortfall == @replayed(to).shortfall - @replayed(from).shortfall
+}

@@ -1,0 +1,120 @@
+// A sequence of changes, as an AVL tree whose leaves hold short runs. Every node has the summary of
+// all that's below it, so a query steps over whole subtrees, and replays part of just one leaf.
+
+import ./clamping { Limits, Outcome, exact, replay, replay_resumes }
+import ./summary { Summary }
+
+// Longer leaves save memory, and shorter ones are quicker to replay.
+const leaf_capacity = 32
+
+type Shape = leaf(List<Int>) | branch(Tree, Tree)
+
+pub type Tree { pub readonly size: Size, height: Size, pub readonly summary: Summary, shape: Shape }
+  claim @size == @summary.changes.size
+  claim match @shape {
+    :leaf(changes) => @summary.changes == changes and changes.size <= leaf_capacity and @height == 0
+    :branch(left, right) => @summary.changes == left.changes() + right.changes()
+      and left.limits() == @summary.limits
+      and right.limits() == @summary.limits
+      and @height == max(left.height, right.height) + 1
+      and can_pair(left, right)
+  }
+
+pub spec fn Tree.changes(self) -> [Int] { @summary.changes }
+pub spec fn Tree.limits(self) -> Limits { @summary.limits }
+
+// What keeps the tree shallow.
+spec fn can_pair(left: Tree, right: Tree) -> Bool {
+  left.size > 0 and right.size > 0 and -1 <= left.height - right.height <= 1
+}
+
+pub fn Tree.of(limits: Limits, changes: [Int]) -> Tree {
+  claim result.limits() == limits and result.changes() == changes
+  claim result.height == halvings(changes.size)
+  decreases changes.size
+
+  if changes.size <= leaf_capacity { return leaf(limits, copy changes) }
+  half = changes.size / 2
+  proof halves_are_level(half)
+  branch(limits, Tree.of(limits, changes[..half]), Tree.of(limits, changes[half..]))
+}
+
+fn leaf(limits: Limits, take changes: List<Int>) -> Tree {
+  proved require changes.size <= leaf_capacity
+
+  Tree {
+    size: changes.size,
+    height: 0,
+    summary: Summary.of(limits, changes),
+    shape: :leaf(changes),
+  }
+}
+
+fn branch(limits: Limits, take left: Tree, take right: Tree) -> Tree {
+  proved require left.limits() == limits and right.limits() == limits and can_pair(left, right)
+
+  Tree {
+    size: left.size + right.size,
+    height: max(left.height, right.height) + 1,
+    summary: left.summary.then(limits, right.summary),
+    shape: :branch(left, right),
+  }
+}
+
+pub fn Tree.get(self, position: Size) -> Int {
+  proved require position < @size
+  claim result == @changes()[position]
+
+  match @shape {
+    :leaf(changes) => changes[position]
+    :branch(left, right) => if position < left.size {
+      left.get(position)
+    } else {
+      right.get(position - left.size)
+    }
+  }
+}
+
+pub fn Tree.append_to(self, edit list: List<Int>) {
+  claim list == old list + @changes()
+
+  match @shape {
+    :leaf(changes) => list.extend(changes)
+    :branch(left, right) => {
+      left.append_to(edit list)
+      right.append_to(edit list)
+    }
+  }
+}
+
+// Applies the first `count` changes.
+pub fn Tree.apply_first(self, limits: Limits, before: Outcome, count: Size) -> Outcome {
+  proved require limits == @limits() and limits.floor <= before.level <= limits.ceiling
+  proved require count <= @size
+  claim exact(result) == replay(limits, exact(before), @changes()[..count])
+
+  match @shape {
+    :leaf(changes) => limits.apply_each(before, changes[..count])
+    :branch(left, right) => {
+      if count < left.size { return left.apply_first(limits, before, count) }
+      rest = count - left.size
+      prove @changes()[..count] == left.changes() + right.changes()[..rest]
+      proof replay_resumes(limits, exact(before), left.changes(), right.changes()[..rest])
+      right.apply_first(limits, left.summary.apply(limits, before), rest)
+    }
+  }
+}
+
+// The height of a tree that's built by halving.
+spec fn halvings(size: Int) -> Int {
+  claim result >= 0
+
+  if size <= leaf_capacity { 0 } else { halvings(size - size / 2) + 1 }
+}
+
+proof fn halves_are_level(size: Int) {
+  claim halvings(size) <= halvings(size + 1) <= halvings(size) + 1
+  decreases max(size, 0)
+
+  if size > leaf_capacity { halves_are_level(size - size / 2) }
+}
