@@ -88,6 +88,37 @@ pub fn RunningLevel.changes(self) -> List<Int> {
   changes
 }
 
+// Adds a change at the end.
+pub fn RunningLevel.push(edit self, change: Int) {
+  claim @history() == (old self).history() + [change] and @is_set_up_like(old self)
+
+  @tree.make_edit(@limits, @size(), :insert(change))
+}
+
+// Adds a change at a position from 0 to `size()`, and moves the later ones along.
+pub fn RunningLevel.insert(edit self, position: Int, change: Int) fails BadPosition {
+  spec was = (old self).history()
+
+  claim succeeds == (0 <= position <= was.size)
+  claim @history() == if succeeds { was[..position] + [change] + was[position..] } else { was }
+  claim @is_set_up_like(old self)
+
+  if not 0 <= position <= @size() { fail BadPosition { position, size: @size() } }
+  @tree.make_edit(@limits, position, :insert(change))
+}
+
+// Corrects the change at a position.
+pub fn RunningLevel.set(edit self, position: Int, change: Int) fails BadPosition {
+  spec was = (old self).history()
+
+  claim succeeds == (0 <= position < was.size)
+  claim @history() == if succeeds { was.with_item_at(position, change) } else { was }
+  claim @is_set_up_like(old self)
+
+  if not 0 <= position < @size() { fail BadPosition { position, size: @size() } }
+  @tree.make_edit(@limits, position, :set(change))
+}
+
 // The level just before the change at a position. At `size()`, it's the final level.
 pub fn RunningLevel.level_before(self, position: Int) -> Int fails BadPosition {
   claim succeeds == (0 <= position <= @size())
@@ -165,6 +196,11 @@ pub type Exact = clamping.Exact
 
 // All the changes, in order.
 pub spec fn RunningLevel.history(self) -> [Int] { @tree.changes() }
+
+// Whether the two have the same limits and starting level.
+pub spec fn RunningLevel.is_set_up_like(self, other: RunningLevel) -> Bool {
+  @limits == other.limits and @start == other.start
+}
 
 // What comes of applying the first `count` changes one at a time, and clamping after each.
 pub spec fn RunningLevel.replayed(self, count: Int) -> Exact {

@@ -105,6 +105,109 @@ pub fn Tree.apply_first(self, limits: Limits, before: Outcome, count: Size) -> O
   }
 }
 
+pub type Edit = insert(Int) | set(Int)
+
+pub spec fn Edit.fits(self, position: Int, size: Int) -> Bool {
+  0 <= position and (position < size or (position == size and self is :insert(_)))
+}
+
+pub spec fn edited(changes: [Int], position: Int, action: Edit) -> [Int] {
+  require action.fits(position, changes.size)
+
+  match action {
+    :insert(change) => changes[..position] + [change] + changes[position..]
+    :set(change) => changes[..position] + [change] + changes[position + 1..]
+  }
+}
+
+// Edits one leaf, and then mends each node on the way back up.
+pub fn Tree.make_edit(edit self, limits: Limits, position: Size, action: Edit) {
+  proved require limits == @limits() and action.fits(position, @size)
+  claim @limits() == limits and @changes() == edited((old self).changes(), position, action)
+  claim -1 <= @height - old @height <= 1
+  decreases @height
+
+  match edit @shape {
+    :leaf(changes) => match action {
+      :insert(change) => changes.insert(position, change)
+      :set(change) => changes[position] = change
+    }
+    :branch(left, right) => if position < left.size {
+      left.make_edit(limits, position, action)
+    } else {
+      right.make_edit(limits, position - left.size, action)
+    }
+  }
+
+  self = mended(limits, replace(edit @shape, :leaf([])))
+}
+
+// Makes a sound tree of a shape that's one edit away from being sound.
+fn mended(limits: Limits, take shape: Shape) -> Tree {
+  proved require match shape {
+    :leaf(changes) => changes.size <= leaf_capacity + 1
+    :branch(left, right) => left.limits() == limits
+      and right.limits() == limits
+      and left.size > 0
+      and right.size > 0
+      and -2 <= left.height - right.height <= 2
+  }
+
+  claim result.limits() == limits
+  claim match shape {
+    :leaf(changes) => result.changes() == changes and result.height <= 1
+    :branch(left, right) => result.changes() == left.changes() + right.changes()
+      and 0 <= result.height - max(left.height, right.height) <= 1
+      and (not can_pair(left, right) or result.height > max(left.height, right.height))
+  }
+
+  match take shape {
+    :leaf(changes) => if changes.size <= leaf_capacity {
+      leaf(limits, changes)
+    } else {
+      Tree.of(limits, changes)
+    }
+    :branch(left, right) => if left.height > right.height + 1 {
+      rotated_right(limits, left, right)
+    } else if right.height > left.height + 1 {
+      rotated_left(limits, left, right)
+    } else {
+      branch(limits, left, right)
+    }
+  }
+}
+
+fn rotated_right(limits: Limits, take left: Tree, take right: Tree) -> Tree {
+  proved require left.limits() == limits and right.limits() == limits
+  proved require left.height == right.height + 2 and right.size > 0
+  claim result.limits() == limits and result.changes() == left.changes() + right.changes()
+  claim 0 <= result.height - left.height <= 1
+
+  (outer, inner) = children(left)
+  if outer.height >= inner.height { return branch(limits, outer, branch(limits, inner, right)) }
+  (first, second) = children(inner)
+  branch(limits, branch(limits, outer, first), branch(limits, second, right))
+}
+
+fn rotated_left(limits: Limits, take left: Tree, take right: Tree) -> Tree {
+  proved require left.limits() == limits and right.limits() == limits
+  proved require right.height == left.height + 2 and left.size > 0
+  claim result.limits() == limits and result.changes() == left.changes() + right.changes()
+  claim 0 <= result.height - right.height <= 1
+
+  (inner, outer) = children(right)
+  if outer.height >= inner.height { return branch(limits, branch(limits, left, inner), outer) }
+  (first, second) = children(inner)
+  branch(limits, branch(limits, left, first), branch(limits, second, outer))
+}
+
+fn children(take tree: Tree) -> (Tree, Tree) {
+  proved require tree.height > 0
+
+  :branch(left, right) = take tree.shape else panic("only a leaf has no height")
+  (left, right)
+}
+
 // The height of a tree that's built by halving.
 spec fn halvings(size: Int) -> Int {
   claim result >= 0
