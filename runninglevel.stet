@@ -119,6 +119,20 @@ pub fn RunningLevel.set(edit self, position: Int, change: Int) fails BadPosition
   @tree.make_edit(@limits, position, :set(change))
 }
 
+// Takes out the change at a position, and returns it.
+pub fn RunningLevel.remove(edit self, position: Int) -> Int fails BadPosition {
+  spec was = (old self).history()
+
+  claim succeeds == (0 <= position < was.size)
+  claim if succeeds { result == was[position] }
+  claim @history() == if succeeds { was[..position] + was[position + 1..] } else { was }
+  claim @is_set_up_like(old self)
+
+  change = @get(position) else fail BadPosition { position, size: @size() }
+  @tree.make_edit(@limits, position, :remove)
+  change
+}
+
 // The level just before the change at a position. At `size()`, it's the final level.
 pub fn RunningLevel.level_before(self, position: Int) -> Int fails BadPosition {
   claim succeeds == (0 <= position <= @size())

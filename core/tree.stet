@@ -105,7 +105,7 @@ pub fn Tree.apply_first(self, limits: Limits, before: Outcome, count: Size) -> O
   }
 }
 
-pub type Edit = insert(Int) | set(Int)
+pub type Edit = insert(Int) | set(Int) | remove
 
 pub spec fn Edit.fits(self, position: Int, size: Int) -> Bool {
   0 <= position and (position < size or (position == size and self is :insert(_)))
@@ -117,6 +117,7 @@ pub spec fn edited(changes: [Int], position: Int, action: Edit) -> [Int] {
   match action {
     :insert(change) => changes[..position] + [change] + changes[position..]
     :set(change) => changes[..position] + [change] + changes[position + 1..]
+    :remove => changes[..position] + changes[position + 1..]
   }
 }
 
@@ -131,6 +132,7 @@ pub fn Tree.make_edit(edit self, limits: Limits, position: Size, action: Edit) {
     :leaf(changes) => match action {
       :insert(change) => changes.insert(position, change)
       :set(change) => changes[position] = change
+      :remove => _ = changes.remove(position)
     }
     :branch(left, right) => if position < left.size {
       left.make_edit(limits, position, action)
@@ -146,11 +148,8 @@ pub fn Tree.make_edit(edit self, limits: Limits, position: Size, action: Edit) {
 fn mended(limits: Limits, take shape: Shape) -> Tree {
   proved require match shape {
     :leaf(changes) => changes.size <= leaf_capacity + 1
-    :branch(left, right) => left.limits() == limits
-      and right.limits() == limits
-      and left.size > 0
-      and right.size > 0
-      and -2 <= left.height - right.height <= 2
+    :branch(left, right) =>
+      left.limits() == limits and right.limits() == limits and -2 <= left.height - right.height <= 2
   }
 
   claim result.limits() == limits
@@ -167,11 +166,11 @@ fn mended(limits: Limits, take shape: Shape) -> Tree {
     } else {
       Tree.of(limits, changes)
     }
-    :branch(left, right) => if left.height > right.height + 1 {
-      rotated_right(limits, left, right)
-    } else if right.height > left.height + 1 {
-      rotated_left(limits, left, right)
-    } else {
+    :branch(left, right) => {
+      if left.size == 0 { return right }
+      if right.size == 0 { return left }
+      if left.height > right.height + 1 { return rotated_right(limits, left, right) }
+      if right.height > left.height + 1 { return rotated_left(limits, left, right) }
       branch(limits, left, right)
     }
   }

@@ -16,3 +16,9 @@ test "the tree stays shallow when every insert is at the front, in the middle or
   // There are at most 256 leaves, and an AVL tree that's 12 deep has at least 377.
   expect depth(tree) < 12
 }
+
+test "the tree gets shallower as it's emptied" {
+  var tree = Tree.of(tank, List.filled(4096, 1))
+  while tree.size > leaf_capacity { tree.make_edit(tank, 0, :remove) }
+  expect depth(tree) == 0
+}

@@ -12,6 +12,9 @@ test "an edit to the past changes what came after it" {
 
   tank.set(0, 2)
   expect tank.final_outcome() == Outcome { level: 0, shortfall: 2 }
+
+  expect tank.remove(1) == -4
+  expect tank.final_outcome() == Outcome { level: 1, spill: 1 }
 }
 
 test "a refused edit changes nothing" {
@@ -21,6 +24,8 @@ test "a refused edit changes nothing" {
   expect tank.insert(outside, 7) fails BadPosition { size: 2, .. }
   expect tank.set(outside, 7) fails BadPosition { size: 2, .. }
   expect tank.set(2, 7) fails BadPosition { position: 2, size: 2 }
+  expect tank.remove(outside) fails BadPosition { size: 2, .. }
+  expect tank.remove(2) fails BadPosition { position: 2, size: 2 }
   expect_same(tank, model)
 }
 
@@ -34,7 +39,7 @@ test "editing a copy leaves the original alone" {
 }
 
 // A step's first number picks a position, by its remainder.
-type Step = push(Int) | insert(u16, Int) | set(u16, Int)
+type Step = push(Int) | insert(u16, Int) | set(u16, Int) | remove(u16)
 
 fn take_step(edit real: RunningLevel, edit model: Model, step: Step) {
   size = model.changes.size
@@ -50,6 +55,9 @@ fn take_step(edit real: RunningLevel, edit model: Model, step: Step) {
     :set(pick, change) => if size > 0 {
       real.set(Int(pick) % size, change)
       model.changes[Int(pick) % size] = change
+    }
+    :remove(pick) => if size > 0 {
+      expect real.remove(Int(pick) % size) == model.changes.remove(Int(pick) % size)
     }
   }
 }
@@ -68,14 +76,40 @@ test "a long history of edits matches a plain list" {
   var real = model.build(), rng = random.new(1)
   for round in 1..=2000 {
     (pick, change) = (u16(rng.below(1 << 16)), rng.below(21) - 10)
-    step: Step = match rng.below(5) {
+    step: Step = match rng.below(6) {
       0 => :push(change)
       1 => :set(pick, change)
       2 => :insert(0, change)
+      3 => :remove(pick)
       else => :insert(pick, change)
     }
 
     take_step(edit real, edit model, step)
     if round % 400 == 0 { expect_same(real, model) }
   }
+}
+
+test "a sequence can be emptied in any order, and then used again" {
+  var model = Model {
+    floor: 0,
+    ceiling: 20,
+    start: 4,
+    changes: List.filled_by(700, i => i * i % 11 - 5),
+  }
+
+  var real = model.build(), rng = random.new(2)
+  order = each("front", "back", "random")
+  for last in reverse 0..model.changes.size {
+    position = match order {
+      "front" => 0
+      "back" => last
+      else => rng.below(last + 1)
+    }
+
+    take_step(edit real, edit model, :remove(u16(position)))
+    if last % 140 == 0 { expect_same(real, model) }
+  }
+
+  take_step(edit real, edit model, :push(30))
+  expect_same(real, model)
 }
