@@ -4,7 +4,7 @@
 
 pub module
 
-import ./core/clamping { Limits, exact, replay, replay_conserves, replay_resumes }
+import ./core/clamping { Breach, Limits, exact, replay, replay_conserves, replay_resumes }
 import ./core/tree { Tree }
 
 // What came of some changes: the `level` after the last of them, the `spill` that overflowed the
@@ -194,6 +194,81 @@ pub fn RunningLevel.final_outcome(self) -> Outcome {
   @tree.summary.apply(@limits, Outcome { level: @start })
 }
 
+// The position of the first change at or after `from` that overflows the ceiling, if any does.
+pub fn RunningLevel.next_spill(self, from: Int = 0) -> Size? fails BadPosition {
+  claim succeeds == (0 <= from <= @size())
+  claim if succeeds {
+    every i in from..(result else @size()) { @unclamped(i) <= @ceiling() }
+  }
+
+  claim if succeeds and result is some(found) {
+    from <= found < @size() and @unclamped(found) > @ceiling()
+  }
+
+  @next(:spill, from)
+}
+
+// The position of the first change at or after `from` that can't be met in full, if there is one.
+pub fn RunningLevel.next_shortfall(self, from: Int = 0) -> Size? fails BadPosition {
+  claim succeeds == (0 <= from <= @size())
+  claim if succeeds {
+    every i in from..(result else @size()) { @unclamped(i) >= @floor() }
+  }
+
+  claim if succeeds and result is some(found) {
+    from <= found < @size() and @unclamped(found) < @floor()
+  }
+
+  @next(:shortfall, from)
+}
+
+// The position of the next spill or the next shortfall, whichever comes first.
+pub fn RunningLevel.next_breach(self, from: Int = 0) -> Size? fails BadPosition {
+  claim succeeds == (0 <= from <= @size())
+  claim if succeeds {
+    every i in from..(result else @size()) { @floor() <= @unclamped(i) <= @ceiling() }
+  }
+
+  claim if succeeds and result is some(found) {
+    from <= found < @size() and not (@floor() <= @unclamped(found) <= @ceiling())
+  }
+
+  @next(:either, from)
+}
+
+// Totals never fall, so the next breach is where its total first exceeds what it was at `from`.
+fn RunningLevel.next(self, breach: Breach, from: Int) -> Size? fails BadPosition {
+  claim succeeds == (0 <= from <= @size())
+  claim if succeeds {
+    every i in from..(result else @size()) { not @is_breach(breach, i) }
+  }
+
+  claim if succeeds and result is some(found) {
+    from <= found < @size() and @is_breach(breach, found)
+  }
+
+  if not 0 <= from <= @size() { fail BadPosition { position: from, size: @size() } }
+  mark = breach.total(@after_first(from))
+  if breach.total(@final_outcome()) == mark {
+    proof total_rises_at_breaches(self, breach, from, @size())
+    return none
+  }
+
+  proof {
+    total_rises_at_breaches(self, breach, 0, from)
+    total_rises_at_breaches(self, breach, from, @size())
+  }
+
+  found = @tree.find_crossing(@limits, Outcome { level: @start }, breach, mark)
+  proof {
+    if found < from { total_rises_at_breaches(self, breach, found + 1, from) }
+    total_rises_at_breaches(self, breach, from, found)
+    total_rises_at_breaches(self, breach, found, found + 1)
+  }
+
+  found
+}
+
 fn RunningLevel.after_first(self, count: Size) -> Outcome {
   proved require count <= @size()
   claim exact(result) == @replayed(count)
@@ -230,4 +305,35 @@ pub spec fn RunningLevel.is_outcome(self, outcome: Outcome, from: Int, to: Int) 
   outcome.level == @replayed(to).level
     and outcome.spill == @replayed(to).spill - @replayed(from).spill
     and outcome.shortfall == @replayed(to).shortfall - @replayed(from).shortfall
+}
+
+// The level that the change at a position would lead to, if it weren't clamped.
+pub spec fn RunningLevel.unclamped(self, position: Int) -> Int {
+  require 0 <= position < @history().size
+
+  @replayed(position).level + @history()[position]
+}
+
+spec fn RunningLevel.is_breach(self, breach: Breach, position: Int) -> Bool {
+  require 0 <= position < @history().size
+
+  (breach is not :shortfall and @unclamped(position) > @ceiling())
+    or (breach is not :spill and @unclamped(position) < @floor())
+}
+
+proof fn total_rises_at_breaches(level: RunningLevel, breach: Breach, from: Int, to: Int) {
+  require 0 <= from <= to <= level.history().size
+
+  spec rise = breach.exact_total(level.replayed(to)) - breach.exact_total(level.replayed(from))
+
+  claim rise >= 0 and (rise > 0) == any i in from..to { level.is_breach(breach, i) }
+
+  decreases to
+
+  if from < to {
+    total_rises_at_breaches(level, breach, from, to - 1)
+    prove level.history()[..to][..to - 1] == level.history()[..to - 1]
+    prove level.is_breach(breach, to - 1)
+      == (breach.exact_total(level.replayed(to)) > breach.exact_total(level.replayed(to - 1)))
+  }
 }

@@ -34,11 +34,29 @@ pub fn Limits.apply_each(self, before: Outcome, changes: [Int]) -> Outcome {
   outcome
 }
 
+// Which of an outcome's totals a search follows.
+pub type Breach = spill | shortfall | either
+
+pub fn Breach.total(self, outcome: Outcome) -> i128 {
+  claim result == @exact_total(exact(outcome))
+
+  match self {
+    :spill => outcome.spill
+    :shortfall => outcome.shortfall
+    :either => outcome.spill + outcome.shortfall
+  }
+}
+
 // An Outcome for claims, whose numbers have no bounds.
 pub spec data Exact { level: Int, spill: Int = 0, shortfall: Int = 0 }
 
 pub spec fn exact(outcome: Outcome) -> Exact {
   Exact { level: outcome.level, spill: outcome.spill, shortfall: outcome.shortfall }
+}
+
+pub spec fn Breach.exact_total(self, outcome: Exact) -> Int {
+  (if self is :shortfall { 0 } else { outcome.spill })
+    + (if self is :spill { 0 } else { outcome.shortfall })
 }
 
 // The definition of a right answer: apply the changes one at a time, and clamp after each. It

@@ -1,7 +1,7 @@
 // A sequence of changes, as an AVL tree whose leaves hold short runs. Every node has the summary of
 // all that's below it, so a query steps over whole subtrees, and replays part of just one leaf.
 
-import ./clamping { Limits, Outcome, exact, replay, replay_resumes }
+import ./clamping { Breach, Limits, Outcome, exact, replay, replay_resumes }
 import ./summary { Summary }
 
 // Longer leaves save memory, and shorter ones are quicker to replay.
@@ -101,6 +101,51 @@ pub fn Tree.apply_first(self, limits: Limits, before: Outcome, count: Size) -> O
       prove @changes()[..count] == left.changes() + right.changes()[..rest]
       proof replay_resumes(limits, exact(before), left.changes(), right.changes()[..rest])
       right.apply_first(limits, left.summary.apply(limits, before), rest)
+    }
+  }
+}
+
+// Finds the change that takes a running total past `mark`, given that one does.
+pub fn Tree.find_crossing(
+  self,
+  limits: Limits,
+  before: Outcome,
+  breach: Breach,
+  mark: i128,
+) -> Size {
+  proved require limits == @limits() and limits.floor <= before.level <= limits.ceiling
+  proved require breach.exact_total(exact(before)) <= mark
+  proved require breach.exact_total(replay(limits, exact(before), @changes())) > mark
+  claim result < @size
+  claim breach.exact_total(replay(limits, exact(before), @changes()[..result])) <= mark
+  claim breach.exact_total(replay(limits, exact(before), @changes()[..result + 1])) > mark
+
+  match @shape {
+    :leaf(changes) => {
+      var outcome = before
+      for position, change in changes {
+        invariant exact(outcome) == replay(limits, exact(before), changes[..position])
+        invariant breach.exact_total(exact(outcome)) <= mark
+
+        outcome = limits.apply(outcome, change)
+        if breach.total(outcome) > mark { return position }
+      }
+
+      panic("the summary said that the mark is passed in this leaf")
+    }
+    :branch(left, right) => {
+      middle = left.summary.apply(limits, before)
+      if breach.total(middle) > mark { return left.find_crossing(limits, before, breach, mark) }
+      proof replay_resumes(limits, exact(before), left.changes(), right.changes())
+      found = right.find_crossing(limits, middle, breach, mark)
+      proof {
+        replay_resumes(limits, exact(before), left.changes(), right.changes()[..found])
+        replay_resumes(limits, exact(before), left.changes(), right.changes()[..found + 1])
+        prove @changes()[..left.size + found] == left.changes() + right.changes()[..found]
+        prove @changes()[..left.size + found + 1] == left.changes() + right.changes()[..found + 1]
+      }
+
+      left.size + found
     }
   }
 }

@@ -41,6 +41,10 @@ pub fn expect_same(real: RunningLevel, model: Model) {
 
   for from, level in levels {
     expect real.level_before(from) == level
+    expect real.next_spill(from) == next(outcomes, from, outcome => outcome.spill > 0)
+    expect real.next_shortfall(from) == next(outcomes, from, outcome => outcome.shortfall > 0)
+    expect real.next_breach(from)
+      == next(outcomes, from, outcome => outcome.spill > 0 or outcome.shortfall > 0)
     for length in [0, 2, 70] {
       to = min(from + length, outcomes.size)
       expect real.outcome_between(from, to) == total(levels[to], outcomes[from..to])
@@ -58,4 +62,8 @@ fn total(level: Int, outcomes: [Outcome]) -> Outcome {
   }
 
   Outcome { level, spill, shortfall }
+}
+
+fn next(outcomes: [Outcome], from: Size, matches: fn(Outcome) -> Bool) -> Size? {
+  from + try outcomes[from..].find_where(matches)
 }
