@@ -11,6 +11,11 @@ pub data Outcome {
 
 // Applies one more change.
 pub fn Limits.apply(self, before: Outcome, change: Int) -> Outcome {
+  // Most changes fit, and need no wide arithmetic.
+  if before.level.checked_add(change) is some(sum) and @floor <= sum <= @ceiling {
+    return Outcome { ..before, level: sum }
+  }
+
   wanted = i128(before.level) + change
   level = wanted.clamp(@floor, @ceiling)
   Outcome {

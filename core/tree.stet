@@ -4,8 +4,9 @@
 import ./clamping { Breach, Limits, Outcome, exact, replay, replay_resumes }
 import ./summary { Summary }
 
-// Longer leaves save memory, and shorter ones are quicker to replay.
-const leaf_capacity = 32
+// Longer leaves save memory, and shorter ones are quicker to replay. A leaf holds one more than
+// this just before it splits, which still fits a list with room for 64.
+const leaf_capacity = 63
 
 type Shape = leaf(List<Int>) | branch(Tree, Tree)
 
@@ -179,10 +180,29 @@ pub fn Tree.make_edit(edit self, limits: Limits, position: Size, action: Edit) {
       :set(change) => changes[position] = change
       :remove => _ = changes.remove(position)
     }
-    :branch(left, right) => if position < left.size {
-      left.make_edit(limits, position, action)
-    } else {
-      right.make_edit(limits, position - left.size, action)
+    :branch(left, right) => {
+      if position < left.size {
+        left.make_edit(limits, position, action)
+      } else {
+        right.make_edit(limits, position - left.size, action)
+      }
+
+      // Two leaves that fit in one are joined, so that removals give memory back.
+      if @height == 1 and left.size + right.size <= leaf_capacity {
+        var joined = List<Int>()
+        left.append_to(edit joined)
+        right.append_to(edit joined)
+        self = leaf(limits, joined)
+        return
+      }
+
+      // Most nodes keep their children, and updating those in place saves allocating them again.
+      if left.size > 0 and right.size > 0 and (left.height - right.height).abs() <= 1 {
+        @size = left.size + right.size
+        @height = max(left.height, right.height) + 1
+        @summary = left.summary.then(limits, right.summary)
+        return
+      }
     }
   }
 

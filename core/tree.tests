@@ -13,8 +13,8 @@ test "the tree stays shallow when every insert is at the front, in the middle or
   var tree = Tree.of(tank, [])
   for _ in 0..4096 { tree.make_edit(tank, tree.size * halves / 2, :insert(1)) }
 
-  // There are at most 256 leaves, and an AVL tree that's 12 deep has at least 377.
-  expect depth(tree) < 12
+  // There are at most 128 leaves, and an AVL tree that's 10 deep has at least 144.
+  expect depth(tree) < 10
 }
 
 test "the tree gets shallower as it's emptied" {

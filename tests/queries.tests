@@ -52,7 +52,7 @@ test "any limits and changes match a plain replay" (a: Int, b: Int, c: Int, chan
 }
 
 test "long sequences match a plain replay, whether they often reach the limits or never do" {
-  size = each(31, 32, 33, 64, 65, 129, 500)
+  size = each(31, 32, 33, 63, 64, 65, 126, 127, 129, 500)
   ceiling = each(0, 7, 60, 100_000)
   var rng = random.new(u64(size + ceiling))
   changes = List.filled_by(size, _ => rng.below(21) - 10)
