@@ -285,3 +285,22 @@ proof fn halves_are_level(size: Int) {
 
   if size > leaf_capacity { halves_are_level(size - size / 2) }
 }
+
+// The most steps that it takes to reach a leaf, by the tree's real shape.
+pub spec fn Tree.depth(self) -> Int {
+  match @shape {
+    :leaf(_) => 0
+    :branch(left, right) => max(left.depth(), right.depth()) + 1
+  }
+}
+
+// Whatever edits led to it, a tree of n changes is at most 2 log2(n) + 1 deep.
+pub proof fn stays_shallow(tree: Tree) {
+  claim tree.depth() == tree.height
+  claim tree.size == 0 or tree.size >= 2.power(tree.depth() / 2)
+
+  if tree.shape is :branch(left, right) {
+    stays_shallow(left)
+    stays_shallow(right)
+  }
+}
