@@ -169,7 +169,6 @@ pub fn RunningLevel.outcome_between(self, from: Int, to: Int) -> Outcome fails B
 
   if not 0 <= from <= to <= @size() { fail BadRange { from, to, size: @size() } }
   proof {
-    prove @history()[..to] == @history()[..from] + @history()[from..to]
     replay_resumes(@limits, Exact { level: @start }, @history()[..from], @history()[from..to])
     replay_conserves(@limits, @replayed(from), @history()[from..to])
   }
@@ -263,7 +262,6 @@ fn RunningLevel.next(self, breach: Breach, from: Int) -> Size? fails BadPosition
   proof {
     if found < from { total_rises_at_breaches(self, breach, found + 1, from) }
     total_rises_at_breaches(self, breach, from, found)
-    total_rises_at_breaches(self, breach, found, found + 1)
   }
 
   found
@@ -274,7 +272,6 @@ fn RunningLevel.after_first(self, count: Size) -> Outcome {
   claim exact(result) == @replayed(count)
   claim @floor() <= result.level <= @ceiling()
 
-  proof replay_conserves(@limits, Exact { level: @start }, @history()[..count])
   @tree.apply_first(@limits, Outcome { level: @start }, count)
 }
 
@@ -330,10 +327,5 @@ proof fn total_rises_at_breaches(level: RunningLevel, breach: Breach, from: Int,
 
   decreases to
 
-  if from < to {
-    total_rises_at_breaches(level, breach, from, to - 1)
-    prove level.history()[..to][..to - 1] == level.history()[..to - 1]
-    prove level.is_breach(breach, to - 1)
-      == (breach.exact_total(level.replayed(to)) > breach.exact_total(level.replayed(to - 1)))
-  }
+  if from < to { total_rises_at_breaches(level, breach, from, to - 1) }
 }

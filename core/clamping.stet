@@ -30,11 +30,7 @@ pub fn Limits.apply_each(self, before: Outcome, changes: [Int]) -> Outcome {
   claim exact(result) == replay(self, exact(before), changes)
 
   var outcome = before
-  for done, change in changes {
-    invariant exact(outcome) == replay(self, exact(before), changes[..done])
-
-    outcome = @apply(outcome, change)
-  }
+  for change in changes { outcome = @apply(outcome, change) }
 
   outcome
 }

@@ -50,8 +50,8 @@ pub fn Summary.then(self, limits: Limits, next: Summary) -> Summary {
   proved require limits == @limits and limits == next.limits
   claim result.limits == limits and result.changes == @changes + next.changes
 
+  // Each of the two replays carries on from where this run left it.
   proof {
-    extremes_decide(limits, Exact { level: limits.floor }, @changes)
     replay_resumes(limits, Exact { level: limits.floor }, @changes, next.changes)
     replay_resumes(limits, Exact { level: limits.ceiling }, @changes, next.changes)
   }

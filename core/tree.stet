@@ -99,7 +99,6 @@ pub fn Tree.apply_first(self, limits: Limits, before: Outcome, count: Size) -> O
     :branch(left, right) => {
       if count < left.size { return left.apply_first(limits, before, count) }
       rest = count - left.size
-      prove @changes()[..count] == left.changes() + right.changes()[..rest]
       proof replay_resumes(limits, exact(before), left.changes(), right.changes()[..rest])
       right.apply_first(limits, left.summary.apply(limits, before), rest)
     }
@@ -139,13 +138,7 @@ pub fn Tree.find_crossing(
       if breach.total(middle) > mark { return left.find_crossing(limits, before, breach, mark) }
       proof replay_resumes(limits, exact(before), left.changes(), right.changes())
       found = right.find_crossing(limits, middle, breach, mark)
-      proof {
-        replay_resumes(limits, exact(before), left.changes(), right.changes()[..found])
-        replay_resumes(limits, exact(before), left.changes(), right.changes()[..found + 1])
-        prove @changes()[..left.size + found] == left.changes() + right.changes()[..found]
-        prove @changes()[..left.size + found + 1] == left.changes() + right.changes()[..found + 1]
-      }
-
+      proof replay_resumes(limits, exact(before), left.changes(), right.changes()[..found])
       left.size + found
     }
   }
