@@ -13,3 +13,8 @@
 4. A reported first shortfall or spill is really the earliest, and if none is reported, there is none.
 5. An edit changes only the entry that I named, and a refused edit changes nothing.
 6. No answer or edit replays the history, in whatever order I made my edits.
+
+## Other rules
+- The limits and the starting level are fixed once a sequence is made. To try others, make a new one from `changes()`.
+- A change of 0 is an entry like any other, and keeps its position.
+- Editing a copy leaves the original alone. Making the copy takes time in proportion to the number of changes.

@@ -1,3 +1,73 @@
 # runninglevel
 
 A Stet package for an editable sequence of gains and losses, applied to a level with a floor and a ceiling.
+
+A battery, a water tank or a stockroom can't go below empty or above full, so running totals give the wrong answer. A `RunningLevel` gives the level at any position, totals what overflowed (the *spill*) or went unmet (the *shortfall*) in any range, and finds the next place where either happens. You can edit it anywhere, and it never replays the history.
+
+## Using it
+
+Add it to your project with `stet add PATH/TO/THIS/FOLDER local/runninglevel`.
+
+```stet
+import local/runninglevel { Outcome, RunningLevel }
+
+fn main() {
+  var tank = RunningLevel.new(floor: 0, ceiling: 10, start: 5, changes: [8, -4, -9, 3])
+
+  Outcome { level, spill, shortfall } = tank.final_outcome()
+  Console.print("ends at {level}, {spill} spilled, {shortfall} short")  // ends at 3, 3 spilled, 3 short
+
+  if tank.next_shortfall() is some(position) {
+    missing = tank.outcome_at(position).shortfall
+    tank.insert(position, Int(missing))  // Top it up just in time.
+  }
+
+  Console.print("{tank.changes()}")  // [8, -4, 3, -9, 3]
+}
+```
+
+demo/main.stet is a longer example, which plans a day for a home battery. To try it, run `stet build demo/main.stet -o tmp/demo && tmp/demo`.
+
+| Call | What it does |
+|-|-|
+| `RunningLevel.new(floor, ceiling, start, changes = [])` | Fails with `BadLimits` unless `floor <= start <= ceiling`. |
+| `push(change)`, `insert(position, change)` | Adds a change at the end, or at a position. |
+| `set(position, change)` | Corrects a change. |
+| `remove(position)` | Takes a change out, and returns it. |
+| `level_before(position)` | The level that a change is applied to. At `size()`, it's the final level. |
+| `outcome_at(position)` | The level after one change, and that change's own spill and shortfall. |
+| `outcome_between(from, to)` | The level at the end of a range, and the range's total spill and shortfall. |
+| `final_outcome()` | The same, for the whole sequence. |
+| `next_spill(from = 0)`, `next_shortfall(from = 0)` | The first position at or after `from` where that happens, or none. |
+| `next_breach(from = 0)` | Whichever of those two comes first. |
+| `get(position)`, `changes()` | One change, or none if there's no such position, and a copy of them all. |
+| `size()`, `floor()`, `ceiling()`, `start` | The number of changes, and what it was set up with. |
+
+- Positions count from 0, and a range leaves out its end. An insert, a search or a range may also start at `size()`. Anything out of range fails with `BadPosition` or `BadRange`, and changes nothing.
+- Limits and changes can be any Ints. Spill and shortfall are i128s, since their totals can be larger than an Int.
+- Landing exactly on a limit is neither a spill nor a shortfall.
+
+## Speed
+
+The changes are kept in a balanced tree. Each node records what its changes do to an empty tank and to a full one, and those two decide what they do to any level (core/summary.stet). `new` and `changes` take O(n) time, `final_outcome` and the table's last row O(1), and the rest O(log n).
+
+With a million changes, bench/main.stet measured 0.3 to 1 µs for a query, 1 to 2 µs for an edit at a random position, and under 20 ms for `new`.
+
+## What's proved
+
+For any limits, changes and edits, in every call that returns or fails:
+
+- Every level, spill and shortfall is what you'd get by applying the changes one at a time and clamping after each.
+- A level is never below the floor or above the ceiling.
+- The final level is the starting level plus the changes, minus the spill, plus the shortfall. The same goes for any range.
+- A reported spill or shortfall is real, and is the earliest from where you asked. If none is reported, there is none from there on.
+- An edit changes just the entry that it names, and a refused edit changes nothing. A call is refused exactly when its limits, position or range are invalid.
+- In a tree of n changes, no leaf is more than 2 log₂ n + 1 steps from the root, or holds more than 63 changes.
+
+## What's only tested
+
+- That calls finish and don't panic. The arithmetic keeps its overflow checks at run time, and is tested with the largest and smallest Ints.
+- That calls follow just a path or two through the tree, and so are quick. test/large.stet edits and queries a million changes.
+- The details and wording of failures.
+
+The tests also compare every call with a plain list that's replayed from the start (tests/model.tests).
