@@ -67,7 +67,7 @@ For any limits, changes and edits, in every call that returns or fails:
 ## What's only tested
 
 - That calls finish and don't panic. The arithmetic keeps its overflow checks at run time, and is tested with the largest and smallest Ints.
-- That calls follow just a path or two through the tree, and so are quick. test/large.stet edits and queries a million changes.
+- That calls follow just a path or two through the tree, and so are quick. test/large.stet makes every edit and query on a million changes, under a time limit.
 - The details and wording of failures.
 
 The tests also compare every call with a plain list that's replayed from the start (tests/model.tests).

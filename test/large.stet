@@ -1,5 +1,6 @@
-// Edits a million changes, and checks the answers at every position against a plain replay. If a
-// call replayed the history, this would take hours.
+// Makes every edit and asks every question on a million changes, and checks the answers against a
+// plain replay. Each batch of calls has a time limit, which a call that replayed or rebuilt the
+// history would miss by far.
 
 import random
 import runninglevel { Outcome, RunningLevel }
@@ -7,46 +8,130 @@ import runninglevel { Outcome, RunningLevel }
 const size = 1_000_000
 const capacity = 50_000
 
+// A batch takes about a second. If each call read the whole history, it would take many minutes.
+const time_limit = 30s
+
+// Where a sequence grows and shrinks. Any of these would turn an unbalanced tree into a chain.
+type Place = front | middle | back
+
 fn main() {
   var rng = random.new(1)
-  var changes = List.filled_by(size, _ => rng.below(2001) - 1000)
-  var tank = RunningLevel.new(floor: 0, ceiling: capacity, start: 0)
+  var changes = List.filled_by(size, _ => random_change(edit rng))
+  for place in Place.all { grow_and_empty(place, changes) }
 
-  // Growing at one end would turn a tree that wasn't balanced into a chain.
-  for change in reverse changes { tank.insert(0, change) }
+  var tank = empty_tank()
+  run_batch("push", size, position => tank.push(changes[position]))
 
   // This corrects a change the long way round, since shifting the plain list would be too slow.
-  for _ in 0..size / 10 {
+  run_batch("edits at random positions", size / 10, _ => {
     position = rng.below(size)
-    changes[position] = rng.below(2001) - 1000
+    changes[position] = random_change(edit rng)
     tank.insert(position, 0)
     _ = tank.remove(position + 1)
     tank.set(position, changes[position])
+  })
+
+  check_answers(tank, changes)
+  check_searches(tank, changes)
+
+  // A search that went one change at a time would only be slow where breaches are far apart.
+  var quiet = List.filled(size, 0)
+  quiet[size / 2] = capacity + 1
+  quiet[size * 3 / 4] = -capacity - 1
+  check_searches(RunningLevel.new(floor: 0, ceiling: capacity, start: 0, changes: quiet), quiet)
+}
+
+fn random_change(edit rng: random.Rng) -> Int { rng.below(2001) - 1000 }
+fn empty_tank() -> RunningLevel { RunningLevel.new(floor: 0, ceiling: capacity, start: 0) }
+
+fn run_batch<E>(name: Str, count: Int, call: fn(Int) fails E) fails E {
+  deadline = Clock.monotonic() + time_limit
+  for done in 0..count {
+    call(done)
+    if Clock.monotonic() > deadline { panic("{name}: only {done} of {count} in {time_limit}") }
+  }
+}
+
+// Where the next insert goes after `done` of them, and the position that it has once all are made.
+fn Place.positions(self, done: Int) -> (Int, Int) {
+  match self {
+    :front => (0, size - 1 - done)
+    :middle => ((done + 1) / 2, if done % 2 == 0 { done / 2 } else { size - 1 - done / 2 })
+    :back => (done, done)
+  }
+}
+
+fn grow_and_empty(place: Place, changes: [Int]) {
+  var tank = empty_tank()
+  run_batch("insert at the {place.name}", size, done => {
+    (position, final_position) = place.positions(done)
+    tank.insert(position, changes[final_position])
+  })
+
+  if tank.changes() != changes { panic("inserts at the {place.name} left the wrong changes") }
+  run_batch("remove at the {place.name}", size, done => {
+    (position, final_position) = place.positions(size - 1 - done)
+    if tank.remove(position) != changes[final_position] { panic("the wrong change was removed") }
+  })
+
+  if tank.size() != 0 { panic("removals at the {place.name} left some changes") }
+}
+
+// The outcome of each change.
+fn replay(changes: [Int]) -> List<Outcome> {
+  var outcomes = List<Outcome>(), level = 0
+  for change in changes {
+    wanted = level + change
+    level = wanted.clamp(0, capacity)
+    outcomes.push(Outcome { level, spill: max(wanted - capacity, 0), shortfall: max(-wanted, 0) })
   }
 
-  if tank.changes() != changes { panic("the edits left the wrong changes") }
-  check_answers(tank, changes)
+  outcomes
 }
 
 fn check_answers(tank: RunningLevel, changes: [Int]) {
-  var level = 0, spill = 0, shortfall = 0, after_last_shortfall = 0
-  for position, change in changes {
-    wanted = level + change
-    level = wanted.clamp(0, capacity)
-    spill += max(wanted - capacity, 0)
-    shortfall += max(-wanted, 0)
-    if tank.outcome_between(0, position + 1) != (Outcome { level, spill, shortfall }) {
-      panic("the outcome is wrong at {position}")
-    }
+  if tank.changes() != changes { panic("the edits left the wrong changes") }
 
-    if wanted < 0 {
-      for from in after_last_shortfall..=position {
-        if tank.next_shortfall(from) != position { panic("the next shortfall is wrong at {from}") }
-      }
+  outcomes = replay(changes)
+  var total = Outcome { level: 0 }
+  check_each("outcome_between", position => {
+    Outcome { level, spill, shortfall } = outcomes[position]
+    total = Outcome { level, spill: total.spill + spill, shortfall: total.shortfall + shortfall }
+    tank.outcome_between(0, position + 1) == total
+  })
 
-      after_last_shortfall = position + 1
-    }
+  check_each("final_outcome", _ => tank.final_outcome() == total)
+  check_each("size", _ => tank.size() == size)
+  check_each("get", position => tank.get(position) == changes[position])
+  check_each("outcome_at", position => tank.outcome_at(position) == outcomes[position])
+  check_each("level_before", position => {
+    tank.level_before(position + 1) == outcomes[position].level
+  })
+}
+
+fn check_searches(tank: RunningLevel, changes: [Int]) {
+  outcomes = replay(changes)
+  spills = next_matches(outcomes, outcome => outcome.spill > 0)
+  shortfalls = next_matches(outcomes, outcome => outcome.shortfall > 0)
+  breaches = next_matches(outcomes, outcome => outcome.spill > 0 or outcome.shortfall > 0)
+  check_each("next_spill", from => tank.next_spill(from) == spills[from])
+  check_each("next_shortfall", from => tank.next_shortfall(from) == shortfalls[from])
+  check_each("next_breach", from => tank.next_breach(from) == breaches[from])
+}
+
+// For each position, the first match at or after it.
+fn next_matches(outcomes: [Outcome], matches: fn(Outcome) -> Bool) -> List<Size?> {
+  var found = List<Size?>(), next: Size? = none
+  for position, outcome in reverse outcomes {
+    if matches(outcome) { next = position }
+    found.push(next)
   }
 
-  if tank.next_shortfall(after_last_shortfall) is not none { panic("there's an extra shortfall") }
+  found.reversed()
+}
+
+fn check_each<E>(name: Str, is_right: fn(Int) -> Bool fails E) fails E {
+  run_batch(name, size, position => {
+    if not is_right(position) { panic("{name} is wrong at {position}") }
+  })
 }
