@@ -13,6 +13,7 @@
 4. A reported first shortfall or spill is really the earliest, and if none is reported, there is none.
 5. An edit changes only the entry that I named, and a refused edit changes nothing.
 6. No answer or edit replays the history, in whatever order I made my edits.
+7. No limits, changes or positions can make a call panic, while the sequence has fewer than 2⁴⁸ changes.
 
 ## Other rules
 - The limits and the starting level are fixed once a sequence is made. To try others, make a new one from `changes()`.

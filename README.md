@@ -45,6 +45,7 @@ demo/main.stet is a longer example, which plans a day for a home battery. To try
 
 - Positions count from 0, and a range leaves out its end. An insert, a search or a range may also start at `size()`. Anything out of range fails with `BadPosition` or `BadRange`, and changes nothing.
 - Limits and changes can be any Ints. Spill and shortfall are i128s, since their totals can be larger than an Int.
+- A sequence holds up to 2⁴⁸ changes, as a List does. Adding one more is the one `panic` that `stet add` mentions. It would take two petabytes of memory to get there.
 - Landing exactly on a limit is neither a spill nor a shortfall.
 
 ## Speed
@@ -64,9 +65,11 @@ For any limits, changes and edits, in every call that returns or fails:
 - An edit changes just the entry that it names, and a refused edit changes nothing. A call is refused exactly when its limits, position or range are invalid.
 - In a tree of n changes, no leaf is more than 2 log₂ n + 1 steps from the root, or holds more than 63 changes.
 
+No call panics, whatever its arguments, short of that limit of 2⁴⁸ changes (proved.stet). So no total overflows. Each recursion has a proved limit on its depth, but the proof can't say whether your program has the memory and the stack left for a call.
+
 ## What's only tested
 
-- That calls finish and don't panic. The arithmetic keeps its overflow checks at run time, and is tested with the largest and smallest Ints.
+- That calls finish.
 - That calls follow just a path or two through the tree, and so are quick. test/large.stet makes every edit and query on a million changes, under a time limit.
 - The details and wording of failures.
 

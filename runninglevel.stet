@@ -4,7 +4,12 @@
 
 pub module
 
-import ./core/clamping { Breach, Limits, exact, replay, replay_conserves, replay_resumes }
+// The one panic is in `check_room`. proved.stet shows that a call can't reach any other.
+must only panic explicitly
+
+import ./core/clamping {
+  Breach, Limits, could_follow, exact, max_size, replay, replay_conserves, replay_resumes,
+}
 import ./core/tree { Tree }
 
 // What came of some changes: the `level` after the last of them, the `spill` that overflowed the
@@ -92,6 +97,7 @@ pub fn RunningLevel.changes(self) -> List<Int> {
 pub fn RunningLevel.push(edit self, change: Int) {
   claim @history() == (old self).history() + [change] and @is_set_up_like(old self)
 
+  @check_room()
   @tree.make_edit(@limits, @size(), :insert(change))
 }
 
@@ -104,7 +110,13 @@ pub fn RunningLevel.insert(edit self, position: Int, change: Int) fails BadPosit
   claim @is_set_up_like(old self)
 
   if not 0 <= position <= @size() { fail BadPosition { position, size: @size() } }
+  @check_room()
   @tree.make_edit(@limits, position, :insert(change))
+}
+
+// Memory runs out long before this limit, but the proof that the totals fit needs one.
+fn RunningLevel.check_room(self) {
+  if @size() >= max_size { panic("a sequence can't have more than 2^48 changes") }
 }
 
 // Corrects the change at a position.
@@ -270,6 +282,7 @@ fn RunningLevel.next(self, breach: Breach, from: Int) -> Size? fails BadPosition
 fn RunningLevel.after_first(self, count: Size) -> Outcome {
   proved require count <= @size()
   claim exact(result) == @replayed(count)
+  claim could_follow(Outcome { level: @start }, result, count)
   claim @floor() <= result.level <= @ceiling()
 
   @tree.apply_first(@limits, Outcome { level: @start }, count)

@@ -1,5 +1,8 @@
 // The rule itself: what changes do to a level that has a floor and a ceiling.
 
+// The most changes that a sequence can have, which is as many as a List has room for.
+pub const max_size = 1 << 48
+
 pub data Limits { floor: Int, ceiling: Int } where floor <= ceiling
 
 // What came of some changes. The totals are i128s, since two Ints can add up to more than an Int.
@@ -11,6 +14,8 @@ pub data Outcome {
 
 // Applies one more change.
 pub fn Limits.apply(self, before: Outcome, change: Int) -> Outcome {
+  proved require has_room(before, 1)
+
   // Most changes fit, and need no wide arithmetic.
   if before.level.checked_add(change) is some(sum) and @floor <= sum <= @ceiling {
     return Outcome { ..before, level: sum }
@@ -27,10 +32,16 @@ pub fn Limits.apply(self, before: Outcome, change: Int) -> Outcome {
 
 // Applies more changes, one at a time.
 pub fn Limits.apply_each(self, before: Outcome, changes: [Int]) -> Outcome {
+  proved require has_room(before, changes.size)
   claim exact(result) == replay(self, exact(before), changes)
+  claim could_follow(before, result, changes.size)
 
   var outcome = before
-  for change in changes { outcome = @apply(outcome, change) }
+  for done, change in changes {
+    invariant could_follow(before, outcome, done)
+
+    outcome = @apply(outcome, change)
+  }
 
   outcome
 }
@@ -39,6 +50,7 @@ pub fn Limits.apply_each(self, before: Outcome, changes: [Int]) -> Outcome {
 pub type Breach = spill | shortfall | either
 
 pub fn Breach.total(self, outcome: Outcome) -> i128 {
+  proved require has_room(outcome, 0)
   claim result == @exact_total(exact(outcome))
 
   match self {
@@ -46,6 +58,22 @@ pub fn Breach.total(self, outcome: Outcome) -> i128 {
     :shortfall => outcome.shortfall
     :either => outcome.spill + outcome.shortfall
   }
+}
+
+// The most that some changes can add to a total. Each adds at most a level plus a change, minus a
+// limit, and those three are Ints.
+spec fn most_added_by(count: Int) -> Int { count * 3 * (1 << 63) }
+
+// Whether the totals rose by no more than `count` changes can add.
+pub spec fn could_follow(before: Outcome, after: Outcome, count: Int) -> Bool {
+  0 <= after.spill - before.spill <= most_added_by(count)
+    and 0 <= after.shortfall - before.shortfall <= most_added_by(count)
+}
+
+// Whether the totals are small enough that `count` more changes can't make them overflow.
+pub spec fn has_room(outcome: Outcome, count: Int) -> Bool {
+  0 <= outcome.spill <= most_added_by(max_size - count)
+    and 0 <= outcome.shortfall <= most_added_by(max_size - count)
 }
 
 // An Outcome for claims, whose numbers have no bounds.

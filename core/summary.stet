@@ -4,7 +4,9 @@
 // to the starting level first meets some of the shortfall. When there's no more that it can meet,
 // it lasts to the end, and when there's no room for that, it spills.
 
-import ./clamping { Exact, Limits, Outcome, exact, replay, replay_resumes }
+import ./clamping {
+  Exact, Limits, Outcome, could_follow, exact, has_room, max_size, replay, replay_resumes,
+}
 
 pub type Summary {
   from_floor: Outcome,
@@ -14,6 +16,9 @@ pub type Summary {
 }
   claim exact(@from_floor) == replay(@limits, Exact { level: @limits.floor }, @changes)
   claim exact(@from_ceiling) == replay(@limits, Exact { level: @limits.ceiling }, @changes)
+  claim @changes.size <= max_size
+  claim could_follow(Outcome { level: @limits.floor }, @from_floor, @changes.size)
+  claim could_follow(Outcome { level: @limits.ceiling }, @from_ceiling, @changes.size)
 
 pub fn Summary.of(limits: Limits, changes: [Int]) -> Summary {
   claim result.limits == limits and result.changes == changes
@@ -29,8 +34,10 @@ pub fn Summary.of(limits: Limits, changes: [Int]) -> Summary {
 // Applies the whole run at once.
 pub fn Summary.apply(self, limits: Limits, before: Outcome) -> Outcome {
   proved require limits == @limits and limits.floor <= before.level <= limits.ceiling
+  proved require has_room(before, @changes.size)
   claim exact(result) == replay(limits, exact(before), @changes)
   claim limits.floor <= result.level <= limits.ceiling
+  claim could_follow(before, result, @changes.size)
 
   proof extremes_decide(limits, exact(before), @changes)
   stock = i128(before.level) - limits.floor
@@ -48,6 +55,7 @@ pub fn Summary.apply(self, limits: Limits, before: Outcome) -> Outcome {
 // Summarizes this run followed by the next one.
 pub fn Summary.then(self, limits: Limits, next: Summary) -> Summary {
   proved require limits == @limits and limits == next.limits
+  proved require @changes.size + next.changes.size <= max_size
   claim result.limits == limits and result.changes == @changes + next.changes
 
   // Each of the two replays carries on from where this run left it.

@@ -1,16 +1,30 @@
 // A sequence of changes, as an AVL tree whose leaves hold short runs. Every node has the summary of
 // all that's below it, so a query steps over whole subtrees, and replays part of just one leaf.
 
-import ./clamping { Breach, Limits, Outcome, exact, replay, replay_resumes }
+// This covers the rest of core/ too, and limits the depth of each recursion.
+must not panic
+
+import ./clamping {
+  Breach, Limits, Outcome, could_follow, exact, has_room, max_size, replay, replay_resumes,
+}
 import ./summary { Summary }
 
 // Longer leaves save memory, and shorter ones are quicker to replay. A leaf holds one more than
 // this just before it splits, which still fits a list with room for 64.
 const leaf_capacity = 63
 
+// A tree of `max_size` changes is no taller than this (see `stays_shallow`), so a recursion that
+// goes down one can't run out of stack.
+type Height = Int where 0 <= it <= 97
+
 type Shape = leaf(List<Int>) | branch(Tree, Tree)
 
-pub type Tree { pub readonly size: Size, height: Size, pub readonly summary: Summary, shape: Shape }
+pub type Tree {
+  pub readonly size: Size,
+  height: Height,
+  pub readonly summary: Summary,
+  shape: Shape,
+}
   claim @size == @summary.changes.size
   claim match @shape {
     :leaf(changes) => @summary.changes == changes and changes.size <= leaf_capacity and @height == 0
@@ -53,7 +67,9 @@ fn leaf(limits: Limits, take changes: List<Int>) -> Tree {
 
 fn branch(limits: Limits, take left: Tree, take right: Tree) -> Tree {
   proved require left.limits() == limits and right.limits() == limits and can_pair(left, right)
+  proved require left.size + right.size <= max_size
 
+  proof pair_is_short(left, right)
   Tree {
     size: left.size + right.size,
     height: max(left.height, right.height) + 1,
@@ -62,26 +78,34 @@ fn branch(limits: Limits, take left: Tree, take right: Tree) -> Tree {
   }
 }
 
+// The proof of a recursion's depth can use a `require`, but not Tree's claims. So each recursion
+// calls this before it goes down a level, and those claims prove that it always passes.
+inline fn require_shorter(left: Tree, right: Tree, height: Height) {
+  require left.height < height and right.height < height
+}
+
 pub fn Tree.get(self, position: Size) -> Int {
   proved require position < @size
   claim result == @changes()[position]
+  decreases @height
 
   match @shape {
     :leaf(changes) => changes[position]
-    :branch(left, right) => if position < left.size {
-      left.get(position)
-    } else {
-      right.get(position - left.size)
+    :branch(left, right) => {
+      require_shorter(left, right, @height)
+      if position < left.size { left.get(position) } else { right.get(position - left.size) }
     }
   }
 }
 
 pub fn Tree.append_to(self, edit list: List<Int>) {
   claim list == old list + @changes()
+  decreases @height
 
   match @shape {
     :leaf(changes) => list.extend(changes)
     :branch(left, right) => {
+      require_shorter(left, right, @height)
       left.append_to(edit list)
       right.append_to(edit list)
     }
@@ -91,12 +115,15 @@ pub fn Tree.append_to(self, edit list: List<Int>) {
 // Applies the first `count` changes.
 pub fn Tree.apply_first(self, limits: Limits, before: Outcome, count: Size) -> Outcome {
   proved require limits == @limits() and limits.floor <= before.level <= limits.ceiling
-  proved require count <= @size
+  proved require count <= @size and has_room(before, @size)
   claim exact(result) == replay(limits, exact(before), @changes()[..count])
+  claim could_follow(before, result, count)
+  decreases @height
 
   match @shape {
     :leaf(changes) => limits.apply_each(before, changes[..count])
     :branch(left, right) => {
+      require_shorter(left, right, @height)
       if count < left.size { return left.apply_first(limits, before, count) }
       rest = count - left.size
       proof replay_resumes(limits, exact(before), left.changes(), right.changes()[..rest])
@@ -114,11 +141,13 @@ pub fn Tree.find_crossing(
   mark: i128,
 ) -> Size {
   proved require limits == @limits() and limits.floor <= before.level <= limits.ceiling
+  proved require has_room(before, @size)
   proved require breach.exact_total(exact(before)) <= mark
   proved require breach.exact_total(replay(limits, exact(before), @changes())) > mark
   claim result < @size
   claim breach.exact_total(replay(limits, exact(before), @changes()[..result])) <= mark
   claim breach.exact_total(replay(limits, exact(before), @changes()[..result + 1])) > mark
+  decreases @height
 
   match @shape {
     :leaf(changes) => {
@@ -126,14 +155,16 @@ pub fn Tree.find_crossing(
       for position, change in changes {
         invariant exact(outcome) == replay(limits, exact(before), changes[..position])
         invariant breach.exact_total(exact(outcome)) <= mark
+        invariant could_follow(before, outcome, position)
 
         outcome = limits.apply(outcome, change)
         if breach.total(outcome) > mark { return position }
       }
 
-      panic("the summary said that the mark is passed in this leaf")
+      never  // The summary said that the mark is passed in this leaf.
     }
     :branch(left, right) => {
+      require_shorter(left, right, @height)
       middle = left.summary.apply(limits, before)
       if breach.total(middle) > mark { return left.find_crossing(limits, before, breach, mark) }
       proof replay_resumes(limits, exact(before), left.changes(), right.changes())
@@ -163,6 +194,7 @@ pub spec fn edited(changes: [Int], position: Int, action: Edit) -> [Int] {
 // Edits one leaf, and then mends each node on the way back up.
 pub fn Tree.make_edit(edit self, limits: Limits, position: Size, action: Edit) {
   proved require limits == @limits() and action.fits(position, @size)
+  proved require action is not :insert(_) or @size < max_size
   claim @limits() == limits and @changes() == edited((old self).changes(), position, action)
   claim -1 <= @height - old @height <= 1
   decreases @height
@@ -174,6 +206,7 @@ pub fn Tree.make_edit(edit self, limits: Limits, position: Size, action: Edit) {
       :remove => _ = changes.remove(position)
     }
     :branch(left, right) => {
+      require_shorter(left, right, @height)
       if position < left.size {
         left.make_edit(limits, position, action)
       } else {
@@ -191,6 +224,7 @@ pub fn Tree.make_edit(edit self, limits: Limits, position: Size, action: Edit) {
 
       // Most nodes keep their children, and updating those in place saves allocating them again.
       if left.size > 0 and right.size > 0 and (left.height - right.height).abs() <= 1 {
+        proof pair_is_short(left, right)
         @size = left.size + right.size
         @height = max(left.height, right.height) + 1
         @summary = left.summary.then(limits, right.summary)
@@ -206,8 +240,10 @@ pub fn Tree.make_edit(edit self, limits: Limits, position: Size, action: Edit) {
 fn mended(limits: Limits, take shape: Shape) -> Tree {
   proved require match shape {
     :leaf(changes) => changes.size <= leaf_capacity + 1
-    :branch(left, right) =>
-      left.limits() == limits and right.limits() == limits and -2 <= left.height - right.height <= 2
+    :branch(left, right) => left.limits() == limits
+      and right.limits() == limits
+      and -2 <= left.height - right.height <= 2
+      and left.size + right.size <= max_size
   }
 
   claim result.limits() == limits
@@ -237,6 +273,7 @@ fn mended(limits: Limits, take shape: Shape) -> Tree {
 fn rotated_right(limits: Limits, take left: Tree, take right: Tree) -> Tree {
   proved require left.limits() == limits and right.limits() == limits
   proved require left.height == right.height + 2 and right.size > 0
+  proved require left.size + right.size <= max_size
   claim result.limits() == limits and result.changes() == left.changes() + right.changes()
   claim 0 <= result.height - left.height <= 1
 
@@ -249,6 +286,7 @@ fn rotated_right(limits: Limits, take left: Tree, take right: Tree) -> Tree {
 fn rotated_left(limits: Limits, take left: Tree, take right: Tree) -> Tree {
   proved require left.limits() == limits and right.limits() == limits
   proved require right.height == left.height + 2 and left.size > 0
+  proved require left.size + right.size <= max_size
   claim result.limits() == limits and result.changes() == left.changes() + right.changes()
   claim 0 <= result.height - right.height <= 1
 
@@ -261,7 +299,7 @@ fn rotated_left(limits: Limits, take left: Tree, take right: Tree) -> Tree {
 fn children(take tree: Tree) -> (Tree, Tree) {
   proved require tree.height > 0
 
-  :branch(left, right) = take tree.shape else panic("only a leaf has no height")
+  :branch(left, right) = take tree.shape else never
   (left, right)
 }
 
@@ -296,4 +334,13 @@ pub proof fn stays_shallow(tree: Tree) {
     stays_shallow(left)
     stays_shallow(right)
   }
+}
+
+// Two trees that can be paired leave room for their parent's height.
+proof fn pair_is_short(left: Tree, right: Tree) {
+  require can_pair(left, right) and left.size + right.size <= max_size
+  claim max(left.height, right.height) < 97
+
+  stays_shallow(left)
+  stays_shallow(right)
 }
