@@ -56,21 +56,34 @@ With a million changes, bench/main.stet measured 0.3 to 1 µs for a query, 1 to 
 
 ## What's proved
 
-For any limits, changes and edits, in every call that returns or fails:
+For any limits, changes and edits:
 
 - Every level, spill and shortfall is what you'd get by applying the changes one at a time and clamping after each.
 - A level is never below the floor or above the ceiling.
 - The final level is the starting level plus the changes, minus the spill, plus the shortfall. The same goes for any range.
 - A reported spill or shortfall is real, and is the earliest from where you asked. If none is reported, there is none from there on.
 - An edit changes just the entry that it names, and a refused edit changes nothing. A call is refused exactly when its limits, position or range are invalid.
-- In a tree of n changes, no leaf is more than 2 log₂ n + 1 steps from the root, or holds more than 63 changes.
+- In a tree of n changes, no leaf is more than 2 log₂ n + 1 levels below the root, or holds more than 63 changes.
+- No call panics, whatever its arguments, while there are fewer than 2⁴⁸ changes (proved.stet). So no total overflows.
+- Every call ends, and no edit or query replays the history. With n changes, these are the most steps that one call can take:
 
-No call panics, whatever its arguments, short of that limit of 2⁴⁸ changes (proved.stet). So no total overflows. Each recursion has a proved limit on its depth, but the proof can't say whether your program has the memory and the stack left for a call.
+| Call | Steps |
+|-|-|
+| `size`, `floor`, `ceiling`, `final_outcome` | 0 |
+| `get`, `level_before` | 2 log₂ n + 65 |
+| `outcome_at`, `outcome_between` and the three searches | 4 log₂ n + 130 |
+| `push`, `insert`, `set` | 2 log₂ n + 701 |
+| `remove` | 4 log₂ n + 766 |
+| `changes`, `new` | 3n and 4n |
+
+### Where the proofs stop
+
+- Steps are counted by Stet's model, in which one is roughly a pass of a loop, a recursive call or 16 bytes copied. They aren't a limit on time or memory.
+- A call can still run out of memory. Each recursion has a proved limit on its depth, but your program has to leave it that much stack.
 
 ## What's only tested
 
-- That calls finish.
-- That calls follow just a path or two through the tree, and so are quick. test/large.stet makes every edit and query on a million changes, under a time limit.
+- That the built code is quick. test/large.stet makes every edit and query on a million changes, under a time limit.
 - The details and wording of failures.
 
 The tests also compare every call with a plain list that's replayed from the start (tests/model.tests).

@@ -1,5 +1,7 @@
 // The rule itself: what changes do to a level that has a floor and a ceiling.
 
+import cost
+
 // The most changes that a sequence can have, which is as many as a List has room for.
 pub const max_size = 1 << 48
 
@@ -35,6 +37,7 @@ pub fn Limits.apply_each(self, before: Outcome, changes: [Int]) -> Outcome {
   proved require has_room(before, changes.size)
   claim exact(result) == replay(self, exact(before), changes)
   claim could_follow(before, result, changes.size)
+  claim cost.steps() <= changes.size
 
   var outcome = before
   for done, change in changes {

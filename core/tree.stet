@@ -4,6 +4,7 @@
 // This covers the rest of core/ too, and limits the depth of each recursion.
 must not panic
 
+import cost
 import ./clamping {
   Breach, Limits, Outcome, could_follow, exact, has_room, max_size, replay, replay_resumes,
 }
@@ -46,6 +47,7 @@ spec fn can_pair(left: Tree, right: Tree) -> Bool {
 pub fn Tree.of(limits: Limits, changes: [Int]) -> Tree {
   claim result.limits() == limits and result.changes() == changes
   claim result.height == halvings(changes.size)
+  claim cost.steps() <= max(4 * changes.size - 2, 0)
   decreases changes.size
 
   if changes.size <= leaf_capacity { return leaf(limits, copy changes) }
@@ -87,6 +89,7 @@ inline fn require_shorter(left: Tree, right: Tree, height: Height) {
 pub fn Tree.get(self, position: Size) -> Int {
   proved require position < @size
   claim result == @changes()[position]
+  claim cost.steps() <= @height + 1
   decreases @height
 
   match @shape {
@@ -100,6 +103,7 @@ pub fn Tree.get(self, position: Size) -> Int {
 
 pub fn Tree.append_to(self, edit list: List<Int>) {
   claim list == old list + @changes()
+  claim cost.steps() <= max(3 * @size - 2, 0)
   decreases @height
 
   match @shape {
@@ -118,6 +122,7 @@ pub fn Tree.apply_first(self, limits: Limits, before: Outcome, count: Size) -> O
   proved require count <= @size and has_room(before, @size)
   claim exact(result) == replay(limits, exact(before), @changes()[..count])
   claim could_follow(before, result, count)
+  claim cost.steps() <= @height + 1 + leaf_capacity
   decreases @height
 
   match @shape {
@@ -147,6 +152,7 @@ pub fn Tree.find_crossing(
   claim result < @size
   claim breach.exact_total(replay(limits, exact(before), @changes()[..result])) <= mark
   claim breach.exact_total(replay(limits, exact(before), @changes()[..result + 1])) > mark
+  claim cost.steps() <= @height + 1 + leaf_capacity
   decreases @height
 
   match @shape {
@@ -197,6 +203,9 @@ pub fn Tree.make_edit(edit self, limits: Limits, position: Size, action: Edit) {
   proved require action is not :insert(_) or @size < max_size
   claim @limits() == limits and @changes() == edited((old self).changes(), position, action)
   claim -1 <= @height - old @height <= 1
+
+  // Splitting a leaf or joining two is most of the work, and neither happens higher up.
+  claim cost.steps() <= if old @height == 0 { 300 } else { 700 + old @height }
   decreases @height
 
   match edit @shape {
@@ -325,14 +334,30 @@ pub spec fn Tree.depth(self) -> Int {
   }
 }
 
+// The base 2 logarithm, rounded down. It's 0 for an empty sequence.
+pub spec fn log2(size: Int) -> Int {
+  claim result >= 0 and 2.power(result) <= max(size, 1) < 2.power(result + 1)
+
+  if size <= 1 { 0 } else { log2(size / 2) + 1 }
+}
+
 // Whatever edits led to it, a tree of n changes is at most 2 log2(n) + 1 deep.
 pub proof fn stays_shallow(tree: Tree) {
+  claim tree.depth() == tree.height and tree.depth() <= 2 * log2(tree.size) + 1
+
+  doubles_every_two_levels(tree)
+  if tree.depth() / 2 > log2(tree.size) {
+    power_grows_with_exponent(2, log2(tree.size) + 1, tree.depth() / 2)
+  }
+}
+
+proof fn doubles_every_two_levels(tree: Tree) {
   claim tree.depth() == tree.height
   claim tree.size == 0 or tree.size >= 2.power(tree.depth() / 2)
 
   if tree.shape is :branch(left, right) {
-    stays_shallow(left)
-    stays_shallow(right)
+    doubles_every_two_levels(left)
+    doubles_every_two_levels(right)
   }
 }
 
@@ -341,6 +366,6 @@ proof fn pair_is_short(left: Tree, right: Tree) {
   require can_pair(left, right) and left.size + right.size <= max_size
   claim max(left.height, right.height) < 97
 
-  stays_shallow(left)
-  stays_shallow(right)
+  doubles_every_two_levels(left)
+  doubles_every_two_levels(right)
 }
