@@ -21,10 +21,10 @@ test "a refused edit changes nothing" {
   model = Model { floor: 0, ceiling: 10, start: 5, changes: [1, 2] }
   var tank = model.build()
   outside = each(Int.min_value(), -1, 3, Int.max_value())
-  expect tank.insert(outside, 7) fails BadPosition { size: 2, .. }
-  expect tank.set(outside, 7) fails BadPosition { size: 2, .. }
+  expect tank.insert(outside, 7) fails BadPosition { position: outside, size: 2 }
+  expect tank.set(outside, 7) fails BadPosition { position: outside, size: 2 }
   expect tank.set(2, 7) fails BadPosition { position: 2, size: 2 }
-  expect tank.remove(outside) fails BadPosition { size: 2, .. }
+  expect tank.remove(outside) fails BadPosition { position: outside, size: 2 }
   expect tank.remove(2) fails BadPosition { position: 2, size: 2 }
   expect_same(tank, model)
 }

@@ -1,5 +1,5 @@
 import random
-import runninglevel { BadPosition, BadRange, Outcome, RunningLevel }
+import runninglevel { BadLimits, BadPosition, BadRange, Outcome, RunningLevel }
 import ./model { Model, expect_same }
 
 test "a tank answers at any position and over any range" {
@@ -32,15 +32,17 @@ test "positions and ranges outside the sequence are refused" {
   tank = RunningLevel.new(floor: 0, ceiling: 10, start: 5, changes: [1, 2])
   outside = each(Int.min_value(), -1, 3, Int.max_value())
   expect tank.get(outside) is none and tank.get(2) is none
-  expect tank.level_before(outside) fails BadPosition { size: 2, .. }
-  expect tank.outcome_at(outside) fails BadPosition { size: 2, .. }
+  expect tank.level_before(outside) fails BadPosition { position: outside, size: 2 }
+  expect tank.outcome_at(outside) fails BadPosition { position: outside, size: 2 }
   expect tank.outcome_at(2) fails BadPosition { position: 2, size: 2 }
-  expect tank.outcome_between(outside, 2) fails BadRange { to: 2, size: 2, .. }
-  expect tank.outcome_between(0, outside) fails BadRange { from: 0, size: 2, .. }
+  expect tank.outcome_between(outside, 2) fails BadRange { from: outside, to: 2, size: 2 }
+  expect tank.outcome_between(0, outside) fails BadRange { from: 0, to: outside, size: 2 }
   expect tank.outcome_between(2, 1) fails BadRange { from: 2, to: 1, size: 2 }
 }
 
 test "a refusal says what was wrong" {
+  expect "{BadLimits.floor_above_ceiling}" == "the floor is above the ceiling"
+  expect "{BadLimits.start_outside_limits}" == "the starting level is outside the limits"
   expect "{BadPosition { position: 4, size: 1 }}" == "position 4 is out of range for 1 change"
   expect "{BadRange { from: 2, to: 1, size: 3 }}" == "2..1 isn't a range of 3 changes"
 }

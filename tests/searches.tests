@@ -33,7 +33,7 @@ test "one breach is found wherever it is in a long, quiet sequence" {
 test "a search can't start outside the sequence" {
   tank = RunningLevel.new(floor: 0, ceiling: 10, start: 5, changes: [9, -20])
   outside = each(Int.min_value(), -1, 3, Int.max_value())
-  expect tank.next_spill(outside) fails BadPosition { size: 2, .. }
-  expect tank.next_shortfall(outside) fails BadPosition { size: 2, .. }
-  expect tank.next_breach(outside) fails BadPosition { size: 2, .. }
+  expect tank.next_spill(outside) fails BadPosition { position: outside, size: 2 }
+  expect tank.next_shortfall(outside) fails BadPosition { position: outside, size: 2 }
+  expect tank.next_breach(outside) fails BadPosition { position: outside, size: 2 }
 }
