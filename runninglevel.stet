@@ -304,10 +304,7 @@ fn RunningLevel.next(self, breach: Breach, from: Int) -> Size? fails BadPosition
     return none
   }
 
-  proof {
-    total_rises_at_breaches(self, breach, 0, from)
-    total_rises_at_breaches(self, breach, from, @size())
-  }
+  proof total_rises_at_breaches(self, breach, from, @size())
 
   found = @tree.find_crossing(@limits, Outcome { level: @start }, breach, mark)
   proof {

@@ -40,11 +40,7 @@ pub fn Limits.apply_each(self, before: Outcome, changes: [Int]) -> Outcome {
   claim cost.steps() <= changes.size
 
   var outcome = before
-  for done, change in changes {
-    invariant could_follow(before, outcome, done)
-
-    outcome = @apply(outcome, change)
-  }
+  for change in changes { outcome = @apply(outcome, change) }
 
   outcome
 }
