@@ -65,25 +65,25 @@ For any limits, changes and edits:
 - An edit changes just the entry that it names, and a refused edit changes nothing. A call is refused exactly when its limits, position or range are invalid.
 - In a tree of n changes, no leaf is more than 2 log₂ n + 1 levels below the root, or holds more than 63 changes.
 - No call panics, whatever its arguments, while there are fewer than 2⁴⁸ changes (proved.stet). So no total overflows.
-- Every call ends, and no edit or query replays the history. With n changes, these are the most steps that one call can take:
+- Every call ends, and no edit or query replays the history. A step replays one change or goes down one level of the tree, and with n changes, these are the most steps that one call can take:
 
 | Call | Steps |
 |-|-|
 | `size`, `floor`, `ceiling`, `final_outcome` | 0 |
-| `get`, `level_before` | 2 log₂ n + 65 |
-| `outcome_at`, `outcome_between` and the three searches | 4 log₂ n + 130 |
-| `push`, `insert`, `set` | 2 log₂ n + 701 |
-| `remove` | 4 log₂ n + 766 |
-| `changes`, `new` | 3n and 4n |
+| `get`, `level_before` | 2 log₂ n + 64 |
+| `outcome_at`, `outcome_between` and the three searches | 4 log₂ n + 128 |
+| `push`, `insert`, `set` | 2 log₂ n + 255 |
+| `remove` | 4 log₂ n + 319 |
+| `changes`, `new` | n and 2n |
 
 ### Where the proofs stop
 
-- Steps are counted by Stet's model, in which one is roughly a pass of a loop, a recursive call or 16 bytes copied. They aren't a limit on time or memory.
+- Steps are the calls of two functions (`steps` in core/tree.stet), and aren't a limit on time or memory. They leave out work that calls neither, such as moving changes within a leaf or copying a tree.
 - A call can still run out of memory. Each recursion has a proved limit on its depth, but your program has to leave it that much stack.
 
 ## What's only tested
 
-- That the built code is quick. test/large.stet makes every edit and query on a million changes, under a time limit.
+- That the built code is quick, including the work that steps leave out. test/large.stet makes every edit and query on a million changes, under a time limit.
 - The details and wording of failures.
 
 The tests also compare every call with a plain list that's replayed from the start (tests/model.tests).

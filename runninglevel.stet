@@ -7,11 +7,10 @@ pub module
 // The one panic is in `check_room`. proved.stet shows that a call can't reach any other.
 must only panic explicitly
 
-import cost
 import ./core/clamping {
   Breach, Limits, could_follow, exact, max_size, replay, replay_conserves, replay_resumes,
 }
-import ./core/tree { Tree, log2, stays_shallow }
+import ./core/tree { Tree, log2, stays_shallow, steps }
 
 // What came of some changes: the `level` after the last of them, the `spill` that overflowed the
 // ceiling, and the `shortfall` that went unmet at the floor.
@@ -61,7 +60,7 @@ pub fn RunningLevel.new(floor: Int, ceiling: Int, start: Int, changes: [Int] = [
       and result.history() == changes
   }
 
-  claim cost.steps() <= 4 * changes.size
+  claim steps() <= 2 * changes.size
 
   if floor > ceiling { fail :floor_above_ceiling }
   if not floor <= start <= ceiling { fail :start_outside_limits }
@@ -70,13 +69,13 @@ pub fn RunningLevel.new(floor: Int, ceiling: Int, start: Int, changes: [Int] = [
 }
 
 pub fn RunningLevel.floor(self) -> Int {
-  claim cost.steps() == 0
+  claim steps() == 0
 
   @limits.floor
 }
 
 pub fn RunningLevel.ceiling(self) -> Int {
-  claim cost.steps() == 0
+  claim steps() == 0
 
   @limits.ceiling
 }
@@ -84,7 +83,7 @@ pub fn RunningLevel.ceiling(self) -> Int {
 // The number of changes.
 pub fn RunningLevel.size(self) -> Size {
   claim result == @history().size
-  claim cost.steps() == 0
+  claim steps() == 0
 
   @tree.size
 }
@@ -92,7 +91,7 @@ pub fn RunningLevel.size(self) -> Size {
 // The change at a position, if there is one.
 pub fn RunningLevel.get(self, position: Int) -> Int? {
   claim result == @history().get(position)
-  claim cost.steps() <= @walk_steps()
+  claim steps() <= @walk_steps()
 
   proof stays_shallow(@tree)
   if 0 <= position < @size() { @tree.get(position) } else { none }
@@ -101,7 +100,7 @@ pub fn RunningLevel.get(self, position: Int) -> Int? {
 // A copy of all the changes, in order.
 pub fn RunningLevel.changes(self) -> List<Int> {
   claim result == @history()
-  claim cost.steps() <= 3 * @size()
+  claim steps() <= @size()
 
   var changes = List<Int>()
   changes.reserve(@size())
@@ -112,7 +111,7 @@ pub fn RunningLevel.changes(self) -> List<Int> {
 // Adds a change at the end.
 pub fn RunningLevel.push(edit self, change: Int) {
   claim @history() == (old self).history() + [change] and @is_set_up_like(old self)
-  claim cost.steps() <= (old self).edit_steps()
+  claim steps() <= (old self).edit_steps()
 
   proof stays_shallow(@tree)
   @check_room()
@@ -126,7 +125,7 @@ pub fn RunningLevel.insert(edit self, position: Int, change: Int) fails BadPosit
   claim succeeds == (0 <= position <= was.size)
   claim @history() == if succeeds { was[..position] + [change] + was[position..] } else { was }
   claim @is_set_up_like(old self)
-  claim cost.steps() <= (old self).edit_steps()
+  claim steps() <= (old self).edit_steps()
 
   proof stays_shallow(@tree)
   if not 0 <= position <= @size() { fail BadPosition { position, size: @size() } }
@@ -146,7 +145,7 @@ pub fn RunningLevel.set(edit self, position: Int, change: Int) fails BadPosition
   claim succeeds == (0 <= position < was.size)
   claim @history() == if succeeds { was.with_item_at(position, change) } else { was }
   claim @is_set_up_like(old self)
-  claim cost.steps() <= (old self).edit_steps()
+  claim steps() <= (old self).edit_steps()
 
   proof stays_shallow(@tree)
   if not 0 <= position < @size() { fail BadPosition { position, size: @size() } }
@@ -161,7 +160,7 @@ pub fn RunningLevel.remove(edit self, position: Int) -> Int fails BadPosition {
   claim if succeeds { result == was[position] }
   claim @history() == if succeeds { was[..position] + was[position + 1..] } else { was }
   claim @is_set_up_like(old self)
-  claim cost.steps() <= (old self).walk_steps() + (old self).edit_steps()
+  claim steps() <= (old self).walk_steps() + (old self).edit_steps()
 
   proof stays_shallow(@tree)
   change = @get(position) else fail BadPosition { position, size: @size() }
@@ -174,7 +173,7 @@ pub fn RunningLevel.level_before(self, position: Int) -> Int fails BadPosition {
   claim succeeds == (0 <= position <= @size())
   claim if succeeds { result == @replayed(position).level }
   claim if succeeds { @floor() <= result <= @ceiling() }
-  claim cost.steps() <= @walk_steps()
+  claim steps() <= @walk_steps()
 
   if not 0 <= position <= @size() { fail BadPosition { position, size: @size() } }
   @after_first(position).level
@@ -185,7 +184,7 @@ pub fn RunningLevel.outcome_at(self, position: Int) -> Outcome fails BadPosition
   claim succeeds == (0 <= position < @size())
   claim if succeeds { @is_outcome(result, position, position + 1) }
   claim if succeeds { @floor() <= result.level <= @ceiling() }
-  claim cost.steps() <= 2 * @walk_steps()
+  claim steps() <= 2 * @walk_steps()
 
   change = @get(position) else fail BadPosition { position, size: @size() }
   @limits.apply(Outcome { level: @after_first(position).level }, change)
@@ -205,7 +204,7 @@ pub fn RunningLevel.outcome_between(self, from: Int, to: Int) -> Outcome fails B
       == @replayed(from).level + @history()[from..to].sum() - result.spill + result.shortfall
   }
 
-  claim cost.steps() <= 2 * @walk_steps()
+  claim steps() <= 2 * @walk_steps()
 
   if not 0 <= from <= to <= @size() { fail BadRange { from, to, size: @size() } }
   proof {
@@ -229,7 +228,7 @@ pub fn RunningLevel.final_outcome(self) -> Outcome {
   // Nothing is lost or made up.
   claim result.level == @start + @history().sum() - result.spill + result.shortfall
 
-  claim cost.steps() == 0
+  claim steps() == 0
 
   proof replay_conserves(@limits, Exact { level: @start }, @history())
   @tree.summary.apply(@limits, Outcome { level: @start })
@@ -246,7 +245,7 @@ pub fn RunningLevel.next_spill(self, from: Int = 0) -> Size? fails BadPosition {
     from <= found < @size() and @unclamped(found) > @ceiling()
   }
 
-  claim cost.steps() <= 2 * @walk_steps()
+  claim steps() <= 2 * @walk_steps()
 
   @next(:spill, from)
 }
@@ -262,7 +261,7 @@ pub fn RunningLevel.next_shortfall(self, from: Int = 0) -> Size? fails BadPositi
     from <= found < @size() and @unclamped(found) < @floor()
   }
 
-  claim cost.steps() <= 2 * @walk_steps()
+  claim steps() <= 2 * @walk_steps()
 
   @next(:shortfall, from)
 }
@@ -278,7 +277,7 @@ pub fn RunningLevel.next_breach(self, from: Int = 0) -> Size? fails BadPosition 
     from <= found < @size() and not (@floor() <= @unclamped(found) <= @ceiling())
   }
 
-  claim cost.steps() <= 2 * @walk_steps()
+  claim steps() <= 2 * @walk_steps()
 
   @next(:either, from)
 }
@@ -294,7 +293,7 @@ fn RunningLevel.next(self, breach: Breach, from: Int) -> Size? fails BadPosition
     from <= found < @size() and @is_breach(breach, found)
   }
 
-  claim cost.steps() <= 2 * @walk_steps()
+  claim steps() <= 2 * @walk_steps()
 
   proof stays_shallow(@tree)
   if not 0 <= from <= @size() { fail BadPosition { position: from, size: @size() } }
@@ -320,7 +319,7 @@ fn RunningLevel.after_first(self, count: Size) -> Outcome {
   claim exact(result) == @replayed(count)
   claim could_follow(Outcome { level: @start }, result, count)
   claim @floor() <= result.level <= @ceiling()
-  claim cost.steps() <= @walk_steps()
+  claim steps() <= @walk_steps()
 
   proof stays_shallow(@tree)
   @tree.apply_first(@limits, Outcome { level: @start }, count)
@@ -331,12 +330,12 @@ fn RunningLevel.after_first(self, count: Size) -> Outcome {
 // An Outcome whose numbers have no bounds.
 pub type Exact = clamping.Exact
 
-// The most steps that it takes to go down the tree and through one leaf. A step is roughly one pass
-// of a loop, one recursive call, or 16 bytes that are copied.
-pub spec fn RunningLevel.walk_steps(self) -> Int { 2 * log2(@history().size) + 65 }
+// The most steps that it takes to go down the tree and through one leaf. A step replays one change,
+// or goes down one level.
+pub spec fn RunningLevel.walk_steps(self) -> Int { 2 * log2(@history().size) + 64 }
 
 // The same for an edit, which may also split a leaf or join two.
-pub spec fn RunningLevel.edit_steps(self) -> Int { 2 * log2(@history().size) + 701 }
+pub spec fn RunningLevel.edit_steps(self) -> Int { 2 * log2(@history().size) + 255 }
 
 // All the changes, in order.
 pub spec fn RunningLevel.history(self) -> [Int] { @tree.changes() }

@@ -1,7 +1,5 @@
 // The rule itself: what changes do to a level that has a floor and a ceiling.
 
-import cost
-
 // The most changes that a sequence can have, which is as many as a List has room for.
 pub const max_size = 1 << 48
 
@@ -37,7 +35,7 @@ pub fn Limits.apply_each(self, before: Outcome, changes: [Int]) -> Outcome {
   proved require has_room(before, changes.size)
   claim exact(result) == replay(self, exact(before), changes)
   claim could_follow(before, result, changes.size)
-  claim cost.steps() <= changes.size
+  claim Limits.apply.calls.size == changes.size
 
   var outcome = before
   for change in changes { outcome = @apply(outcome, change) }

@@ -4,7 +4,6 @@
 // This covers the rest of core/ too, and limits the depth of each recursion.
 must not panic
 
-import cost
 import ./clamping {
   Breach, Limits, Outcome, could_follow, exact, has_room, max_size, replay, replay_resumes,
 }
@@ -39,6 +38,9 @@ pub type Tree {
 pub spec fn Tree.changes(self) -> [Int] { @summary.changes }
 pub spec fn Tree.limits(self) -> Limits { @summary.limits }
 
+// The work that a call has done: the changes that it replayed, and the levels that it went down.
+pub spec fn steps() -> Int { Limits.apply.calls.size + step_down.calls.size }
+
 // What keeps the tree shallow.
 spec fn can_pair(left: Tree, right: Tree) -> Bool {
   left.size > 0 and right.size > 0 and -1 <= left.height - right.height <= 1
@@ -47,7 +49,7 @@ spec fn can_pair(left: Tree, right: Tree) -> Bool {
 pub fn Tree.of(limits: Limits, changes: [Int]) -> Tree {
   claim result.limits() == limits and result.changes() == changes
   claim result.height == halvings(changes.size)
-  claim cost.steps() <= max(4 * changes.size - 2, 0)
+  claim steps() <= 2 * changes.size
   decreases changes.size
 
   if changes.size <= leaf_capacity { return leaf(limits, copy changes) }
@@ -80,22 +82,22 @@ fn branch(limits: Limits, take left: Tree, take right: Tree) -> Tree {
   }
 }
 
-// The proof of a recursion's depth can use a `require`, but not Tree's claims. So each recursion
-// calls this before it goes down a level, and those claims prove that it always passes.
-inline fn require_shorter(left: Tree, right: Tree, height: Height) {
+// Each walk calls this before it goes down a level, for two proofs. `steps` counts its calls. And
+// the limit on a recursion's depth needs its `require`, which Tree's claims show always passes.
+inline fn step_down(left: Tree, right: Tree, height: Height) {
   require left.height < height and right.height < height
 }
 
 pub fn Tree.get(self, position: Size) -> Int {
   proved require position < @size
   claim result == @changes()[position]
-  claim cost.steps() <= @height + 1
+  claim steps() <= @height
   decreases @height
 
   match @shape {
     :leaf(changes) => changes[position]
     :branch(left, right) => {
-      require_shorter(left, right, @height)
+      step_down(left, right, @height)
       if position < left.size { left.get(position) } else { right.get(position - left.size) }
     }
   }
@@ -103,13 +105,14 @@ pub fn Tree.get(self, position: Size) -> Int {
 
 pub fn Tree.append_to(self, edit list: List<Int>) {
   claim list == old list + @changes()
-  claim cost.steps() <= max(3 * @size - 2, 0)
+  claim steps() <= max(@size - 1, 0)
+  claim if @height == 0 { steps() == 0 }
   decreases @height
 
   match @shape {
     :leaf(changes) => list.extend(changes)
     :branch(left, right) => {
-      require_shorter(left, right, @height)
+      step_down(left, right, @height)
       left.append_to(edit list)
       right.append_to(edit list)
     }
@@ -122,13 +125,13 @@ pub fn Tree.apply_first(self, limits: Limits, before: Outcome, count: Size) -> O
   proved require count <= @size and has_room(before, @size)
   claim exact(result) == replay(limits, exact(before), @changes()[..count])
   claim could_follow(before, result, count)
-  claim cost.steps() <= @height + 1 + leaf_capacity
+  claim steps() <= @height + leaf_capacity
   decreases @height
 
   match @shape {
     :leaf(changes) => limits.apply_each(before, changes[..count])
     :branch(left, right) => {
-      require_shorter(left, right, @height)
+      step_down(left, right, @height)
       if count < left.size { return left.apply_first(limits, before, count) }
       rest = count - left.size
       proof replay_resumes(limits, exact(before), left.changes(), right.changes()[..rest])
@@ -152,7 +155,7 @@ pub fn Tree.find_crossing(
   claim result < @size
   claim breach.exact_total(replay(limits, exact(before), @changes()[..result])) <= mark
   claim breach.exact_total(replay(limits, exact(before), @changes()[..result + 1])) > mark
-  claim cost.steps() <= @height + 1 + leaf_capacity
+  claim steps() <= @height + leaf_capacity
   decreases @height
 
   match @shape {
@@ -170,7 +173,7 @@ pub fn Tree.find_crossing(
       never  // The summary said that the mark is passed in this leaf.
     }
     :branch(left, right) => {
-      require_shorter(left, right, @height)
+      step_down(left, right, @height)
       middle = left.summary.apply(limits, before)
       if breach.total(middle) > mark { return left.find_crossing(limits, before, breach, mark) }
       proof replay_resumes(limits, exact(before), left.changes(), right.changes())
@@ -205,7 +208,7 @@ pub fn Tree.make_edit(edit self, limits: Limits, position: Size, action: Edit) {
   claim -1 <= @height - old @height <= 1
 
   // Splitting a leaf or joining two is most of the work, and neither happens higher up.
-  claim cost.steps() <= if old @height == 0 { 300 } else { 700 + old @height }
+  claim steps() <= if old @height == 0 { 128 } else { 254 + old @height }
   decreases @height
 
   match edit @shape {
@@ -215,7 +218,7 @@ pub fn Tree.make_edit(edit self, limits: Limits, position: Size, action: Edit) {
       :remove => _ = changes.remove(position)
     }
     :branch(left, right) => {
-      require_shorter(left, right, @height)
+      step_down(left, right, @height)
       if position < left.size {
         left.make_edit(limits, position, action)
       } else {
@@ -262,6 +265,8 @@ fn mended(limits: Limits, take shape: Shape) -> Tree {
       and 0 <= result.height - max(left.height, right.height) <= 1
       and (not can_pair(left, right) or result.height > max(left.height, right.height))
   }
+
+  claim steps() <= if shape is :leaf(_) { 128 } else { 0 }
 
   match take shape {
     :leaf(changes) => if changes.size <= leaf_capacity {
