@@ -46,6 +46,7 @@ demo/main.stet is a longer example, which plans a day for a home battery. To try
 - Positions count from 0, and a range leaves out its end. An insert, a search or a range may also start at `size()`. Anything out of range fails with `BadPosition` or `BadRange`, and changes nothing.
 - Limits and changes can be any Ints. Spill and shortfall are i128s, since their totals can be larger than an Int.
 - A sequence holds up to 2⁴⁸ changes, as a List does. Adding one more is the one `panic` that `stet add` mentions. It would take two petabytes of memory to get there.
+- Because of that `panic`, code under `must not panic` can't call `push` or `insert`. It can make every other call (test/importers.sh).
 - Landing exactly on a limit is neither a spill nor a shortfall.
 
 ## Speed
