@@ -1,9 +1,11 @@
-// Makes every call with any arguments, to prove that each one ends and doesn't panic. From out
+// What can only be proved from the caller's side.
+
+import ./runninglevel { RunningLevel }
+
+// These make every call with any arguments, to prove that each one ends and doesn't panic. From out
 // here, that also covers any `require` that a call may be given later.
 //
 // `never panics` can't speak for a recursion's stack. core/tree.stet proves a limit on their depth.
-
-import ./runninglevel { RunningLevel }
 
 pub fn make_any(floor: Int, ceiling: Int, start: Int, changes: [Int]) {
   claim never panics except ["deep recursion"]
@@ -48,4 +50,26 @@ pub fn insert_anywhere(edit tank: RunningLevel, position: Int, change: Int) {
   claim terminates
 
   tank.insert(position, change) catch _ {}
+}
+
+// A call's own claims can't see its defaults, so these two leave the arguments out.
+
+pub fn make_without_changes(floor: Int, ceiling: Int, start: Int) -> RunningLevel {
+  claim if succeeds { result.size() == 0 }
+
+  RunningLevel.new(floor, ceiling, start)
+}
+
+// With no position given, a search misses nothing, even at the very first change.
+pub fn search_from_start(tank: RunningLevel) -> (Size?, Size?, Size?) {
+  claim succeeds
+  claim if succeeds and result is (spill, shortfall, breach) {
+    every i in 0..(spill else tank.size()) { tank.unclamped(i) <= tank.ceiling() }
+      and every i in 0..(shortfall else tank.size()) { tank.unclamped(i) >= tank.floor() }
+      and every i in 0..(breach else tank.size()) {
+        tank.floor() <= tank.unclamped(i) <= tank.ceiling()
+      }
+  }
+
+  (tank.next_spill(), tank.next_shortfall(), tank.next_breach())
 }

@@ -7,6 +7,14 @@ test "a search includes the position that it starts from" {
   expect tank.next_breach(1) == 2 and tank.next_breach(3) == 4 and tank.next_breach(6) is none
 }
 
+test "a search with no position starts at the first change" {
+  full = RunningLevel.new(floor: 0, ceiling: 10, start: 10, changes: [1, 1])
+  expect full.next_spill() == 0 and full.next_breach() == 0
+
+  empty = RunningLevel.new(floor: 0, ceiling: 10, start: 0, changes: [-1, -1])
+  expect empty.next_shortfall() == 0 and empty.next_breach() == 0
+}
+
 test "touching a limit isn't a breach" {
   tank = RunningLevel.new(floor: 0, ceiling: 10, start: 5, changes: [5, 0, -10, 0, 10])
   expect tank.next_breach() is none
