@@ -63,7 +63,7 @@ For any limits, changes and edits:
 - A level is never below the floor or above the ceiling.
 - The final level is the starting level plus the changes, minus the spill, plus the shortfall. The same goes for any range.
 - A reported spill or shortfall is real, and is the earliest from where you asked. If none is reported, there is none from there on.
-- An edit changes just the entry that it names, and a refused edit changes nothing. A call is refused exactly when its limits, position or range are invalid.
+- An edit changes just the entry that it names, and a refused edit changes nothing. A call is refused exactly when its limits, position or range are invalid, and the failure has the right reason, position and size.
 - In a tree of n changes, no leaf is more than 2 log₂ n + 1 levels below the root, or holds more than 63 changes.
 - No call panics, whatever its arguments, while there are fewer than 2⁴⁸ changes (proved.stet). So no total overflows.
 - Every call ends, and no edit or query replays the history. A step replays one change or goes down one level of the tree, and with n changes, these are the most steps that one call can take:
@@ -85,6 +85,6 @@ For any limits, changes and edits:
 ## What's only tested
 
 - That the built code is quick, including the work that steps leave out. test/large.stet makes every edit and query on a million changes, under a time limit.
-- The details and wording of failures.
+- The wording of failures.
 
 The tests also compare every call with a plain list that's replayed from the start (tests/model.tests).

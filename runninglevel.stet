@@ -53,6 +53,7 @@ pub type RunningLevel { limits: Limits, pub readonly start: Int, tree: Tree }
 pub fn RunningLevel.new(floor: Int, ceiling: Int, start: Int, changes: [Int] = []) -> RunningLevel
     fails BadLimits {
   claim succeeds == (floor <= start <= ceiling)
+  claim (fails :floor_above_ceiling) == (floor > ceiling)
   claim if succeeds {
     result.floor() == floor
       and result.ceiling() == ceiling
@@ -123,6 +124,7 @@ pub fn RunningLevel.insert(edit self, position: Int, change: Int) fails BadPosit
   spec was = (old self).history()
 
   claim succeeds == (0 <= position <= was.size)
+  claim if fails BadPosition(problem) { problem == BadPosition { position, size: was.size } }
   claim @history() == if succeeds { was[..position] + [change] + was[position..] } else { was }
   claim @is_set_up_like(old self)
   claim steps() <= (old self).edit_steps()
@@ -143,6 +145,7 @@ pub fn RunningLevel.set(edit self, position: Int, change: Int) fails BadPosition
   spec was = (old self).history()
 
   claim succeeds == (0 <= position < was.size)
+  claim if fails BadPosition(problem) { problem == BadPosition { position, size: was.size } }
   claim @history() == if succeeds { was.with_item_at(position, change) } else { was }
   claim @is_set_up_like(old self)
   claim steps() <= (old self).edit_steps()
@@ -157,6 +160,7 @@ pub fn RunningLevel.remove(edit self, position: Int) -> Int fails BadPosition {
   spec was = (old self).history()
 
   claim succeeds == (0 <= position < was.size)
+  claim if fails BadPosition(problem) { problem == BadPosition { position, size: was.size } }
   claim if succeeds { result == was[position] }
   claim @history() == if succeeds { was[..position] + was[position + 1..] } else { was }
   claim @is_set_up_like(old self)
@@ -171,6 +175,7 @@ pub fn RunningLevel.remove(edit self, position: Int) -> Int fails BadPosition {
 // The level just before the change at a position. At `size()`, it's the final level.
 pub fn RunningLevel.level_before(self, position: Int) -> Int fails BadPosition {
   claim succeeds == (0 <= position <= @size())
+  claim if fails BadPosition(problem) { problem == BadPosition { position, size: @size() } }
   claim if succeeds { result == @replayed(position).level }
   claim if succeeds { @floor() <= result <= @ceiling() }
   claim steps() <= @walk_steps()
@@ -182,6 +187,7 @@ pub fn RunningLevel.level_before(self, position: Int) -> Int fails BadPosition {
 // The level just after the change at a position, and that change's own spill and shortfall.
 pub fn RunningLevel.outcome_at(self, position: Int) -> Outcome fails BadPosition {
   claim succeeds == (0 <= position < @size())
+  claim if fails BadPosition(problem) { problem == BadPosition { position, size: @size() } }
   claim if succeeds { @is_outcome(result, position, position + 1) }
   claim if succeeds { @floor() <= result.level <= @ceiling() }
   claim steps() <= 2 * @walk_steps()
@@ -193,6 +199,7 @@ pub fn RunningLevel.outcome_at(self, position: Int) -> Outcome fails BadPosition
 // The level at the end of the range `from..to`, and the total spill and shortfall of its changes.
 pub fn RunningLevel.outcome_between(self, from: Int, to: Int) -> Outcome fails BadRange {
   claim succeeds == (0 <= from <= to <= @size())
+  claim if fails BadRange(problem) { problem == BadRange { from, to, size: @size() } }
   claim if succeeds { @is_outcome(result, from, to) }
   claim if succeeds {
     @floor() <= result.level <= @ceiling() and result.spill >= 0 and result.shortfall >= 0
@@ -237,6 +244,7 @@ pub fn RunningLevel.final_outcome(self) -> Outcome {
 // The position of the first change at or after `from` that overflows the ceiling, if any does.
 pub fn RunningLevel.next_spill(self, from: Int = 0) -> Size? fails BadPosition {
   claim succeeds == (0 <= from <= @size())
+  claim if fails BadPosition(problem) { problem == BadPosition { position: from, size: @size() } }
   claim if succeeds {
     every i in from..(result else @size()) { @unclamped(i) <= @ceiling() }
   }
@@ -253,6 +261,7 @@ pub fn RunningLevel.next_spill(self, from: Int = 0) -> Size? fails BadPosition {
 // The position of the first change at or after `from` that can't be met in full, if there is one.
 pub fn RunningLevel.next_shortfall(self, from: Int = 0) -> Size? fails BadPosition {
   claim succeeds == (0 <= from <= @size())
+  claim if fails BadPosition(problem) { problem == BadPosition { position: from, size: @size() } }
   claim if succeeds {
     every i in from..(result else @size()) { @unclamped(i) >= @floor() }
   }
@@ -269,6 +278,7 @@ pub fn RunningLevel.next_shortfall(self, from: Int = 0) -> Size? fails BadPositi
 // The position of the next spill or the next shortfall, whichever comes first.
 pub fn RunningLevel.next_breach(self, from: Int = 0) -> Size? fails BadPosition {
   claim succeeds == (0 <= from <= @size())
+  claim if fails BadPosition(problem) { problem == BadPosition { position: from, size: @size() } }
   claim if succeeds {
     every i in from..(result else @size()) { @floor() <= @unclamped(i) <= @ceiling() }
   }
@@ -285,6 +295,7 @@ pub fn RunningLevel.next_breach(self, from: Int = 0) -> Size? fails BadPosition 
 // Totals never fall, so the next breach is where its total first exceeds what it was at `from`.
 fn RunningLevel.next(self, breach: Breach, from: Int) -> Size? fails BadPosition {
   claim succeeds == (0 <= from <= @size())
+  claim if fails BadPosition(problem) { problem == BadPosition { position: from, size: @size() } }
   claim if succeeds {
     every i in from..(result else @size()) { not @is_breach(breach, i) }
   }

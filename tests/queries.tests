@@ -26,6 +26,7 @@ test "a tank with no room spills every gain and meets no loss" {
 test "limits that make no sense are refused" {
   expect RunningLevel.new(floor: 1, ceiling: 0, start: 0) fails :floor_above_ceiling
   expect RunningLevel.new(floor: 0, ceiling: 10, start: each(-1, 11)) fails :start_outside_limits
+  expect RunningLevel.new(floor: 3, ceiling: 3, start: 4) fails :start_outside_limits
 }
 
 test "positions and ranges outside the sequence are refused" {
