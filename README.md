@@ -18,11 +18,10 @@ fn main() {
   Console.print("ends at {level}, {spill} spilled, {shortfall} short")  // ends at 3, 3 spilled, 3 short
 
   if tank.next_shortfall() is some(position) {
-    missing = tank.outcome_at(position).shortfall
-    tank.insert(position, Int(missing))  // Top it up just in time.
+    tank.set(position, tank.floor() - tank.level_before(position))  // Take only what's there.
   }
 
-  Console.print("{tank.changes()}")  // [8, -4, 3, -9, 3]
+  Console.print("{tank.changes()}")  // [8, -4, -6, 3]
 }
 ```
 
