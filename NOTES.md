@@ -5,6 +5,7 @@
 - **What if the starting level is outside the limits?** We refuse it. Clamping it would make a spill or a shortfall that belongs to no entry.
 - **Does a range begin at the level that the history had reached?** We take it that it does, so the totals of two adjacent ranges add up to the total of both.
 - **Does "the next place where either happens" mean one search or two?** We offer all three: the next spill, the next shortfall, and whichever comes first.
+- **What should adding to a full sequence (2⁴⁸ changes) do?** We panic, so programs under `must not panic` can't call `push` or `insert`. A `require` would let them, but programs under `must only panic explicitly` would then have to prove a limit on every loop that adds changes. A failure would suit both, but `push` could then fail, which changes the API.
 
 ## Rules that must always hold
 1. Every answer is the one I'd get by applying the changes one at a time and clamping after each.
