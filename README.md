@@ -80,7 +80,7 @@ For any limits, changes and edits:
 
 - Steps are the calls of two functions (`steps` in core/tree.stet), and aren't a limit on time or memory. They leave out work that calls neither, such as moving changes within a leaf or copying a tree.
 - A call can still run out of memory. Each recursion has a proved limit on its depth, but your program has to leave it that much stack.
-- In your own code, `claim never panics` isn't proved across `level_before`, `outcome_between` or a search, though it is in proved.stet. Use `must not panic` for those.
+- In your own code, `claim never panics` isn't proved across `level_before`, `outcome_at`, `outcome_between` or a search, though it is in proved.stet. Use `must not panic` for those.
 
 ## What's only tested
 
