@@ -10,6 +10,7 @@ must only panic explicitly
 import ./core/clamping {
   Breach, Limits, could_follow, exact, max_size, replay, replay_conserves, replay_resumes,
 }
+import ./core/summary { Summary }
 import ./core/tree { Tree, log2, stays_shallow, steps }
 
 // What came of some changes: the `level` after the last of them, the `spill` that overflowed the
@@ -325,6 +326,108 @@ fn RunningLevel.next(self, breach: Breach, from: Int) -> Size? fails BadPosition
   found
 }
 
+// The largest loss that can be inserted at `from` without adding to the shortfall of `from..to`.
+// Like the other three amounts, it counts the inserted entry too, and nothing after the range.
+pub fn RunningLevel.safe_draw(self, from: Int, to: Int) -> i128 fails BadRange {
+  claim succeeds == (0 <= from <= to <= @size())
+  claim if fails BadRange(problem) { problem == BadRange { from, to, size: @size() } }
+  claim if succeeds {
+    result >= 0 and every draw in 0..=result {
+      @with_extra(-draw, from, to).shortfall == @replayed(to).shortfall - @replayed(from).shortfall
+    }
+  }
+
+  claim if succeeds {
+    @with_extra(-result - 1, from, to).shortfall
+      > @replayed(to).shortfall - @replayed(from).shortfall
+  }
+
+  claim steps() <= @walk_steps() + @range_steps()
+
+  summary = @summarize(from, to)
+  max(summary.spare_stock(@limits, @after_first(from).level), 0)
+}
+
+// The largest gain that can be inserted at `from` without adding to the spill of `from..to`.
+pub fn RunningLevel.safe_top_up(self, from: Int, to: Int) -> i128 fails BadRange {
+  claim succeeds == (0 <= from <= to <= @size())
+  claim if fails BadRange(problem) { problem == BadRange { from, to, size: @size() } }
+  claim if succeeds {
+    result >= 0 and every top_up in 0..=result {
+      @with_extra(top_up, from, to).spill == @replayed(to).spill - @replayed(from).spill
+    }
+  }
+
+  claim if succeeds {
+    @with_extra(result + 1, from, to).spill > @replayed(to).spill - @replayed(from).spill
+  }
+
+  claim steps() <= @walk_steps() + @range_steps()
+
+  summary = @summarize(from, to)
+  max(summary.spare_room(@limits, @after_first(from).level), 0)
+}
+
+// The smallest gain at `from` that brings the shortfall of `from..to` as low as any gain there
+// could. Some shortfall may remain.
+pub fn RunningLevel.needed_top_up(self, from: Int, to: Int) -> i128 fails BadRange {
+  claim succeeds == (0 <= from <= to <= @size())
+  claim if fails BadRange(problem) { problem == BadRange { from, to, size: @size() } }
+  claim if succeeds {
+    result >= 0 and every change: i128 {
+      @with_extra(result, from, to).shortfall <= @with_extra(change, from, to).shortfall
+    }
+  }
+
+  claim if succeeds {
+    every top_up in 0..result {
+      @with_extra(top_up, from, to).shortfall > @with_extra(result, from, to).shortfall
+    }
+  }
+
+  claim steps() <= @walk_steps() + @range_steps()
+
+  summary = @summarize(from, to)
+  max(-summary.spare_stock(@limits, @after_first(from).level), 0)
+}
+
+// The smallest loss at `from` that brings the spill of `from..to` as low as any loss there could.
+// Some spill may remain.
+pub fn RunningLevel.needed_draw(self, from: Int, to: Int) -> i128 fails BadRange {
+  claim succeeds == (0 <= from <= to <= @size())
+  claim if fails BadRange(problem) { problem == BadRange { from, to, size: @size() } }
+  claim if succeeds {
+    result >= 0 and every change: i128 {
+      @with_extra(-result, from, to).spill <= @with_extra(change, from, to).spill
+    }
+  }
+
+  claim if succeeds {
+    every draw in 0..result {
+      @with_extra(-draw, from, to).spill > @with_extra(-result, from, to).spill
+    }
+  }
+
+  claim steps() <= @walk_steps() + @range_steps()
+
+  summary = @summarize(from, to)
+  max(-summary.spare_room(@limits, @after_first(from).level), 0)
+}
+
+fn RunningLevel.summarize(self, from: Int, to: Int) -> Summary fails BadRange {
+  claim succeeds == (0 <= from <= to <= @size())
+  claim if fails BadRange(problem) { problem == BadRange { from, to, size: @size() } }
+  claim if succeeds {
+    result.limits == @limits and result.changes == @history()[from..to]
+  }
+
+  claim steps() <= @range_steps()
+
+  proof stays_shallow(@tree)
+  if not 0 <= from <= to <= @size() { fail BadRange { from, to, size: @size() } }
+  @tree.summarize(@limits, from, to)
+}
+
 fn RunningLevel.after_first(self, count: Size) -> Outcome {
   // With a `proved require` here, importers can't meet `must not panic` (test/importers.sh).
   require count <= @size()
@@ -348,6 +451,9 @@ pub spec fn RunningLevel.walk_steps(self) -> Int { 2 * log2(@history().size) + 6
 
 // The same for an edit, which may also split a leaf or join two.
 pub spec fn RunningLevel.edit_steps(self) -> Int { 2 * log2(@history().size) + 255 }
+
+// The same for summarizing a range, which goes down to both its ends, and replays each leaf twice.
+pub spec fn RunningLevel.range_steps(self) -> Int { 4 * log2(@history().size) + 254 }
 
 // All the changes, in order.
 pub spec fn RunningLevel.history(self) -> [Int] { @tree.changes() }
@@ -378,6 +484,14 @@ pub spec fn RunningLevel.unclamped(self, position: Int) -> Int {
   require 0 <= position < @history().size
 
   @replayed(position).level + @history()[position]
+}
+
+// What would come of one extra change at `from` and then the range's own, with totals for just
+// those.
+pub spec fn RunningLevel.with_extra(self, change: Int, from: Int, to: Int) -> Exact {
+  require 0 <= from <= to <= @history().size
+
+  replay(@limits, Exact { level: @replayed(from).level }, [change] + @history()[from..to])
 }
 
 spec fn RunningLevel.is_breach(self, breach: Breach, position: Int) -> Bool {

@@ -72,6 +72,20 @@ pub fn Summary.then(self, limits: Limits, next: Summary) -> Summary {
   }
 }
 
+// How far a starting level is above the lowest one that leaves the run with its least shortfall.
+// It's negative if the level is below that.
+pub fn Summary.spare_stock(self, limits: Limits, level: Int) -> i128 {
+  avoidable_shortfall = @from_floor.shortfall - @from_ceiling.shortfall
+  i128(level) - limits.floor - avoidable_shortfall
+}
+
+// How far a starting level is below the highest one that leaves the run with its least spill.
+// It's negative if the level is above that.
+pub fn Summary.spare_room(self, limits: Limits, level: Int) -> i128 {
+  avoidable_spill = @from_ceiling.spill - @from_floor.spill
+  i128(limits.ceiling) - level - avoidable_spill
+}
+
 // The replays from the two limits decide the replay from any level between them.
 proof fn extremes_decide(limits: Limits, before: Exact, changes: [Int]) {
   require limits.floor <= before.level <= limits.ceiling

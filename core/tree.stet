@@ -140,6 +140,33 @@ pub fn Tree.apply_first(self, limits: Limits, before: Outcome, count: Size) -> O
   }
 }
 
+// Summarizes the changes in `from..to`.
+pub fn Tree.summarize(self, limits: Limits, from: Size, to: Size) -> Summary {
+  proved require limits == @limits() and from <= to <= @size
+  claim result.limits == limits and result.changes == @changes()[from..to]
+
+  // Only an end of the range that cuts through this tree takes any steps.
+  spec cut_steps = @height + 2 * leaf_capacity
+
+  claim steps() <= (if from > 0 { cut_steps } else { 0 }) + (if to < @size { cut_steps } else { 0 })
+  decreases @height
+
+  if from == 0 and to == @size { return @summary }
+  match @shape {
+    :leaf(changes) => Summary.of(limits, changes[from..to])
+    :branch(left, right) => {
+      step_down(left, right, @height)
+      if to <= left.size { return left.summarize(limits, from, to) }
+      if from >= left.size {
+        return right.summarize(limits, from - left.size, to - left.size)
+      }
+
+      first = left.summarize(limits, from, left.size)
+      first.then(limits, right.summarize(limits, 0, to - left.size))
+    }
+  }
+}
+
 // Finds the change that takes a running total past `mark`, given that one does.
 pub fn Tree.find_crossing(
   self,

@@ -9,20 +9,23 @@ pub data Model { floor: Int, ceiling: Int, start: Int, changes: List<Int> }
 pub fn Model.outcomes(self) -> List<Outcome> {
   var outcomes = List<Outcome>(), level = @start
   for change in @changes {
-    wanted = i128(level) + change
-    outcome = if wanted > @ceiling {
-      Outcome { level: @ceiling, spill: wanted - @ceiling }
-    } else if wanted < @floor {
-      Outcome { level: @floor, shortfall: @floor - wanted }
-    } else {
-      Outcome { level: Int(wanted) }
-    }
-
+    outcome = @step(level, change)
     outcomes.push(outcome)
     level = outcome.level
   }
 
   outcomes
+}
+
+fn Model.step(self, level: Int, change: i128) -> Outcome {
+  wanted = i128(level) + change
+  if wanted > @ceiling {
+    Outcome { level: @ceiling, spill: wanted - @ceiling }
+  } else if wanted < @floor {
+    Outcome { level: @floor, shortfall: @floor - wanted }
+  } else {
+    Outcome { level: Int(wanted) }
+  }
 }
 
 pub fn Model.build(self) -> RunningLevel { RunningLevel.new(@floor, @ceiling, @start, @changes) }
@@ -45,13 +48,53 @@ pub fn expect_same(real: RunningLevel, model: Model) {
     expect real.next_shortfall(from) == next(outcomes, from, outcome => outcome.shortfall > 0)
     expect real.next_breach(from)
       == next(outcomes, from, outcome => outcome.spill > 0 or outcome.shortfall > 0)
-    for length in [0, 2, 70] {
+    for length in [0, 2, 70, 300] {
       to = min(from + length, outcomes.size)
       expect real.outcome_between(from, to) == total(levels[to], outcomes[from..to])
+      expect_amounts(real, from, to, Model {
+        ..model,
+        start: level,
+        changes: model.changes[from..to],
+      })
     }
   }
 
   expect real.final_outcome() == total(levels[outcomes.size], outcomes)
+}
+
+// Tries each amount, and one unit more or less. `range` is just the changes in `from..to`.
+fn expect_amounts(real: RunningLevel, from: Int, to: Int, range: Model) {
+  untouched = range.with_extra(0)
+  draw = real.safe_draw(from, to)
+  expect draw >= 0 and range.with_extra(-draw).shortfall == untouched.shortfall
+  expect range.with_extra(-draw - 1).shortfall > untouched.shortfall
+
+  top_up = real.safe_top_up(from, to)
+  expect top_up >= 0 and range.with_extra(top_up).spill == untouched.spill
+  expect range.with_extra(top_up + 1).spill > untouched.spill
+
+  // No top-up can do more than fill the tank, and no draw more than empty it.
+  capacity = i128(range.ceiling) - range.floor
+  least_shortfall = range.with_extra(capacity).shortfall
+  gain = real.needed_top_up(from, to)
+  expect gain >= 0 and range.with_extra(gain).shortfall == least_shortfall
+  expect gain == 0 or range.with_extra(gain - 1).shortfall > least_shortfall
+
+  least_spill = range.with_extra(-capacity).spill
+  loss = real.needed_draw(from, to)
+  expect loss >= 0 and range.with_extra(-loss).spill == least_spill
+  expect loss == 0 or range.with_extra(-loss + 1).spill > least_spill
+}
+
+// The totals with one more change in front, which may be too large for an Int.
+fn Model.with_extra(self, change: i128) -> Outcome {
+  var sum = @step(@start, change)
+  for later in @changes {
+    outcome = @step(sum.level, later)
+    sum = total(outcome.level, [sum, outcome])
+  }
+
+  sum
 }
 
 fn total(level: Int, outcomes: [Outcome]) -> Outcome {
