@@ -8,7 +8,7 @@ pub module
 must only panic explicitly
 
 import ./core/clamping {
-  Breach, Limits, could_follow, exact, max_size, replay, replay_conserves, replay_resumes,
+  Breach, Limits, Side, could_follow, exact, max_size, replay, replay_conserves, replay_resumes,
 }
 import ./core/summary { Summary }
 import ./core/tree { Tree, log2, stays_shallow, steps }
@@ -326,6 +326,58 @@ fn RunningLevel.next(self, breach: Breach, from: Int) -> Size? fails BadPosition
   found
 }
 
+// The first position at or after `from` whose level is strictly below the mark, if there is one.
+pub fn RunningLevel.next_below(self, mark: Int, from: Int = 0) -> Size? fails BadPosition {
+  claim succeeds == (0 <= from <= @size())
+  claim if fails BadPosition(problem) { problem == BadPosition { position: from, size: @size() } }
+  claim if succeeds {
+    every i in from..(result else @size()) { @level_of(i) >= mark }
+  }
+
+  claim if succeeds and result is some(found) {
+    from <= found < @size() and @level_of(found) < mark
+  }
+
+  claim steps() <= 2 * @walk_steps()
+
+  if not 0 <= from <= @size() { fail BadPosition { position: from, size: @size() } }
+  @next_past(:low, mark, from)
+}
+
+// The first position at or after `from` whose level is strictly above the mark, if there is one.
+pub fn RunningLevel.next_above(self, mark: Int, from: Int = 0) -> Size? fails BadPosition {
+  claim succeeds == (0 <= from <= @size())
+  claim if fails BadPosition(problem) { problem == BadPosition { position: from, size: @size() } }
+  claim if succeeds {
+    every i in from..(result else @size()) { @level_of(i) <= mark }
+  }
+
+  claim if succeeds and result is some(found) {
+    from <= found < @size() and @level_of(found) > mark
+  }
+
+  claim steps() <= 2 * @walk_steps()
+
+  if not 0 <= from <= @size() { fail BadPosition { position: from, size: @size() } }
+  @next_past(:high, mark, from)
+}
+
+fn RunningLevel.next_past(self, side: Side, mark: i128, from: Size) -> Size? {
+  claim every i in from..(result else @size()) { not side.is_past(@level_of(i), mark) }
+  claim if result is some(found) {
+    from <= found < @size() and side.is_past(@level_of(found), mark)
+  }
+
+  claim steps() <= 2 * @walk_steps()
+
+  proof stays_shallow(@tree)
+  if from >= @size() { return none }
+
+  // An entry's level is the one after it, so its position is one less than the count.
+  count = try @tree.count_until_past(@limits, Outcome { level: @start }, side, mark, from + 1)
+  count - 1
+}
+
 // The largest loss that can be inserted at `from` without adding to the shortfall of `from..to`.
 // Like the other three amounts, it counts the inserted entry too, and nothing after the range.
 pub fn RunningLevel.safe_draw(self, from: Int, to: Int) -> i128 fails BadRange {
@@ -477,6 +529,13 @@ pub spec fn RunningLevel.is_outcome(self, outcome: Outcome, from: Int, to: Int) 
   outcome.level == @replayed(to).level
     and outcome.spill == @replayed(to).spill - @replayed(from).spill
     and outcome.shortfall == @replayed(to).shortfall - @replayed(from).shortfall
+}
+
+// An entry's level, which is the level just after it, once clamped.
+pub spec fn RunningLevel.level_of(self, position: Int) -> Int {
+  require 0 <= position < @history().size
+
+  @replayed(position + 1).level
 }
 
 // The level that the change at a position would lead to, if it weren't clamped.

@@ -57,6 +57,14 @@ pub fn Breach.total(self, outcome: Outcome) -> i128 {
   }
 }
 
+// Which way a question about levels looks.
+pub type Side = low | high
+
+// Whether a level is strictly below the mark on the low side, or strictly above it on the high.
+pub fn Side.is_past(self, level: Int, mark: i128) -> Bool {
+  if self is :low { level < mark } else { level > mark }
+}
+
 // The most that some changes can add to a total. Each adds at most a level plus a change, minus a
 // limit, and those three are Ints.
 spec fn most_added_by(count: Int) -> Int { count * 3 * (1 << 63) }
@@ -98,6 +106,15 @@ pub spec fn replay(limits: Limits, start: Exact, changes: [Int]) -> Exact {
   } else {
     Exact { ..before, level: wanted }
   }
+}
+
+// The lowest or the highest level that a replay passes through, including the one that it starts
+// at.
+pub spec fn furthest(limits: Limits, start: Exact, changes: [Int], side: Side) -> Int {
+  if changes.size == 0 { return start.level }
+  earlier = furthest(limits, start, changes[..changes.size - 1], side)
+  last = replay(limits, start, changes).level
+  if side is :low { min(earlier, last) } else { max(earlier, last) }
 }
 
 // The level stays within the limits, the totals never fall, and nothing is lost or made up.

@@ -5,17 +5,22 @@
 // it lasts to the end, and when there's no room for that, it spills.
 
 import ./clamping {
-  Exact, Limits, Outcome, could_follow, exact, has_room, max_size, replay, replay_resumes,
+  Exact, Limits, Outcome, Side, could_follow, exact, furthest, has_room, max_size, replay,
+  replay_resumes,
 }
 
 pub type Summary {
   from_floor: Outcome,
   from_ceiling: Outcome,
+  peak: Int,    // The highest level on the way from the floor.
+  trough: Int,  // The lowest level on the way from the ceiling.
   pub readonly limits: ProofOnly<Limits>,
   pub readonly changes: ProofOnly<List<Int>>,
 }
   claim exact(@from_floor) == replay(@limits, Exact { level: @limits.floor }, @changes)
   claim exact(@from_ceiling) == replay(@limits, Exact { level: @limits.ceiling }, @changes)
+  claim @peak == furthest(@limits, Exact { level: @limits.floor }, @changes, :high)
+  claim @trough == furthest(@limits, Exact { level: @limits.ceiling }, @changes, :low)
   claim @changes.size <= max_size
   claim could_follow(Outcome { level: @limits.floor }, @from_floor, @changes.size)
   claim could_follow(Outcome { level: @limits.ceiling }, @from_ceiling, @changes.size)
@@ -23,9 +28,20 @@ pub type Summary {
 pub fn Summary.of(limits: Limits, changes: [Int]) -> Summary {
   claim result.limits == limits and result.changes == changes
 
+  var from_floor = Outcome { level: limits.floor }, peak = limits.floor
+  var from_ceiling = Outcome { level: limits.ceiling }, trough = limits.ceiling
+  for change in changes {
+    from_floor = limits.apply(from_floor, change)
+    from_ceiling = limits.apply(from_ceiling, change)
+    peak = max(peak, from_floor.level)
+    trough = min(trough, from_ceiling.level)
+  }
+
   Summary {
-    from_floor: limits.apply_each(Outcome { level: limits.floor }, changes),
-    from_ceiling: limits.apply_each(Outcome { level: limits.ceiling }, changes),
+    from_floor,
+    from_ceiling,
+    peak,
+    trough,
     limits: proof_only(limits),
     changes: proof_only(changes),
   }
@@ -52,6 +68,20 @@ pub fn Summary.apply(self, limits: Limits, before: Outcome) -> Outcome {
   }
 }
 
+// The lowest or the highest level on the way from `level`, which counts as one of them.
+//
+// Stock lifts the lowest level off the floor once it has met all the shortfall, but never above
+// where a full tank would get to. Room does the same for the highest.
+pub fn Summary.furthest_from(self, limits: Limits, level: Int, side: Side) -> Int {
+  proved require limits == @limits and limits.floor <= level <= limits.ceiling
+  claim result == furthest(limits, Exact { level }, @changes, side)
+
+  match side {
+    :low => Int(min(max(i128(level) - @from_floor.shortfall, limits.floor), @trough))
+    :high => Int(max(min(i128(level) + @from_ceiling.spill, limits.ceiling), @peak))
+  }
+}
+
 // Summarizes this run followed by the next one.
 pub fn Summary.then(self, limits: Limits, next: Summary) -> Summary {
   proved require limits == @limits and limits == next.limits
@@ -67,6 +97,8 @@ pub fn Summary.then(self, limits: Limits, next: Summary) -> Summary {
   Summary {
     from_floor: next.apply(limits, @from_floor),
     from_ceiling: next.apply(limits, @from_ceiling),
+    peak: max(@peak, next.furthest_from(limits, @from_floor.level, :high)),
+    trough: min(@trough, next.furthest_from(limits, @from_ceiling.level, :low)),
     limits: proof_only(limits),
     changes: proof_only(@changes + next.changes),
   }

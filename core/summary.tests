@@ -27,5 +27,11 @@ fn expect_exact(limits: Limits, first: [Int], second: [Int]) {
   for level in limits.floor..=limits.ceiling {
     before = Outcome { level }
     expect summary.apply(limits, before) == limits.apply_each(before, first + second)
+
+    changes = first + second
+    levels =
+      List.filled_by(changes.size + 1, count => limits.apply_each(before, changes[..count]).level)
+    expect summary.furthest_from(limits, level, :low) == levels.min()
+    expect summary.furthest_from(limits, level, :high) == levels.max()
   }
 }

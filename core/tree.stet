@@ -5,7 +5,7 @@
 must not panic
 
 import ./clamping {
-  Breach, Limits, Outcome, could_follow, exact, has_room, max_size, replay, replay_resumes,
+  Breach, Limits, Outcome, Side, could_follow, exact, has_room, max_size, replay, replay_resumes,
 }
 import ./summary { Summary }
 
@@ -207,6 +207,56 @@ pub fn Tree.find_crossing(
       found = right.find_crossing(limits, middle, breach, mark)
       proof replay_resumes(limits, exact(before), left.changes(), right.changes()[..found])
       left.size + found
+    }
+  }
+}
+
+// Finds the fewest changes, and at least `from` of them, that leave the level past `mark`.
+pub fn Tree.count_until_past(
+  self,
+  limits: Limits,
+  before: Outcome,
+  side: Side,
+  mark: i128,
+  from: Size,
+) -> Size? {
+  proved require limits == @limits() and limits.floor <= before.level <= limits.ceiling
+  proved require from <= @size and has_room(before, @size)
+  claim if result is some(found) {
+    from <= found <= @size
+      and side.is_past(replay(limits, exact(before), @changes()[..found]).level, mark)
+  }
+
+  claim every count in from..(result else @size + 1) {
+    not side.is_past(replay(limits, exact(before), @changes()[..count]).level, mark)
+  }
+
+  // One walk goes down to `from`, and at most one more to the answer.
+  spec walk = @height + leaf_capacity
+
+  claim steps() <= (if from > 0 { walk } else { 0 }) + (if result is none { 0 } else { walk })
+  decreases @height
+
+  if not side.is_past(@summary.furthest_from(limits, before.level, side), mark) { return none }
+  match @shape {
+    :leaf(changes) => {
+      var outcome = limits.apply_each(before, changes[..from])
+      for count in from..changes.size {
+        if side.is_past(outcome.level, mark) { return count }
+        outcome = limits.apply(outcome, changes[count])
+      }
+
+      if side.is_past(outcome.level, mark) { changes.size } else { none }
+    }
+    :branch(left, right) => {
+      step_down(left, right, @height)
+      if from <= left.size
+          and left.count_until_past(limits, before, side, mark, from) is some(found) {
+        return found
+      }
+
+      middle = left.summary.apply(limits, before)
+      left.size + try right.count_until_past(limits, middle, side, mark, max(from - left.size, 0))
     }
   }
 }

@@ -48,6 +48,11 @@ pub fn expect_same(real: RunningLevel, model: Model) {
     expect real.next_shortfall(from) == next(outcomes, from, outcome => outcome.shortfall > 0)
     expect real.next_breach(from)
       == next(outcomes, from, outcome => outcome.spill > 0 or outcome.shortfall > 0)
+    for mark in [level, levels[(from + 40) % levels.size], model.floor, model.ceiling] {
+      expect real.next_below(mark, from) == next(outcomes, from, outcome => outcome.level < mark)
+      expect real.next_above(mark, from) == next(outcomes, from, outcome => outcome.level > mark)
+    }
+
     for length in [0, 2, 70, 300] {
       to = min(from + length, outcomes.size)
       expect real.outcome_between(from, to) == total(levels[to], outcomes[from..to])

@@ -1,4 +1,4 @@
-import runninglevel { BadRange, RunningLevel }
+import runninglevel { BadPosition, BadRange, RunningLevel }
 import ./model { Model, expect_same }
 
 // Its levels are 3, 10, 4, 1, 5, 0, 3 and 0. Position 1 spills 2, and position 5 is 3 short.
@@ -13,6 +13,32 @@ fn amounts(tank: RunningLevel, from: Int, to: Int) -> [i128; 4] {
     tank.needed_top_up(from, to),
     tank.needed_draw(from, to),
   ]
+}
+
+test "a search finds the first level that's strictly past a mark" {
+  tank = sample()
+  expect tank.next_below(4) == 0 and tank.next_below(4, 1) == 3 and tank.next_above(4, 2) == 4
+  expect tank.next_above(5, 2) is none and tank.next_below(4, 8) is none
+  expect tank.next_below(0, 0) is none and tank.next_above(10, 0) is none
+  expect tank.next_above(2) == 0
+}
+
+test "a mark may be outside the limits" {
+  tank = sample()
+  expect tank.next_below(11, 2) == 2 and tank.next_above(-1, 5) == 5
+  expect tank.next_below(Int.max_value()) == 0 and tank.next_below(Int.min_value()) is none
+  expect tank.next_above(Int.min_value()) == 0 and tank.next_above(Int.max_value()) is none
+}
+
+test "one dip is found wherever it is in a long, quiet sequence" {
+  var tank = RunningLevel.new(floor: 0, ceiling: 10, start: 5, changes: List.filled(300, 0))
+  for position in 0..tank.size() - 1 {
+    tank.set(position, -1)
+    tank.set(position + 1, 1)
+    expect tank.next_below(5) == position and tank.next_below(5, position + 1) is none
+    expect tank.next_above(4, position) == position + 1 and tank.next_above(5) is none
+    tank.set(position, 0)
+  }
 }
 
 test "a later spill can make up for a draw, and a top-up can spill before it's needed" {
@@ -32,7 +58,7 @@ test "answers reflect the edits that were made by acting on them" {
   var tank = sample()
   tank.insert(4, 3)
   expect tank.next_shortfall() is none
-  expect amounts(tank, 4, 9) == [0, 2, 0, 0]
+  expect amounts(tank, 4, 9) == [0, 2, 0, 0] and tank.next_below(1, 0) == 6
 
   _ = tank.remove(1)
   expect amounts(tank, 0, 8) == [0, 5, 5, 0]
@@ -62,6 +88,13 @@ test "a question about a bad range is refused" {
   expect tank.safe_top_up(from, to) fails BadRange { from, to, size: 8 }
   expect tank.needed_top_up(from, to) fails BadRange { from, to, size: 8 }
   expect tank.needed_draw(from, to) fails BadRange { from, to, size: 8 }
+}
+
+test "a search for a mark can't start outside the sequence" {
+  tank = sample()
+  outside = each(Int.min_value(), -1, 9, Int.max_value())
+  expect tank.next_below(4, outside) fails BadPosition { position: outside, size: 8 }
+  expect tank.next_above(4, outside) fails BadPosition { position: outside, size: 8 }
 }
 
 test "every short run in a small tank matches a plain replay" {
