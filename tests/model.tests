@@ -1,7 +1,7 @@
 // The spec's words as a plain list that's replayed for every answer. It uses none of the package's
-// code, apart from the record that holds an answer.
+// code, apart from the records that hold an answer.
 
-import runninglevel { Outcome, RunningLevel }
+import runninglevel { Extreme, Outcome, RunningLevel }
 
 pub data Model { floor: Int, ceiling: Int, start: Int, changes: List<Int> }
 
@@ -56,6 +56,9 @@ pub fn expect_same(real: RunningLevel, model: Model) {
     for length in [0, 2, 70, 300] {
       to = min(from + length, outcomes.size)
       expect real.outcome_between(from, to) == total(levels[to], outcomes[from..to])
+      reached = levels[from + 1..to + 1]
+      expect real.lowest(from, to) == earliest(outcomes, from, reached.min())
+      expect real.highest(from, to) == earliest(outcomes, from, reached.max())
       expect_amounts(real, from, to, Model {
         ..model,
         start: level,
@@ -114,4 +117,9 @@ fn total(level: Int, outcomes: [Outcome]) -> Outcome {
 
 fn next(outcomes: [Outcome], from: Size, matches: fn(Outcome) -> Bool) -> Size? {
   from + try outcomes[from..].find_where(matches)
+}
+
+fn earliest(outcomes: [Outcome], from: Size, wanted: Int?) -> Extreme? {
+  level = try wanted
+  Extreme { level, position: try next(outcomes, from, outcome => outcome.level == level) }
 }

@@ -1,4 +1,4 @@
-import runninglevel { BadPosition, BadRange, RunningLevel }
+import runninglevel { BadPosition, BadRange, Extreme, RunningLevel }
 import ./model { Model, expect_same }
 
 // Its levels are 3, 10, 4, 1, 5, 0, 3 and 0. Position 1 spills 2, and position 5 is 3 short.
@@ -13,6 +13,24 @@ fn amounts(tank: RunningLevel, from: Int, to: Int) -> [i128; 4] {
     tank.needed_top_up(from, to),
     tank.needed_draw(from, to),
   ]
+}
+
+test "the lowest and the highest are of the range's own entries" {
+  tank = sample()
+  expect tank.lowest(0, 8) == Extreme { level: 0, position: 5 }
+  expect tank.highest(0, 8) == Extreme { level: 10, position: 1 }
+  expect tank.lowest(2, 5) == Extreme { level: 1, position: 3 }
+  expect tank.highest(2, 5) == Extreme { level: 5, position: 4 }
+  expect tank.lowest(6, 8) == Extreme { level: 0, position: 7 }
+  expect tank.highest(6, 8) == Extreme { level: 3, position: 6 }
+  expect tank.lowest(3, 3) is none and tank.highest(3, 3) is none
+}
+
+test "in a tank with no room, the first entry is both the lowest and the highest" {
+  limit = each(3, Int.min_value(), Int.max_value())
+  tank = RunningLevel.new(floor: limit, ceiling: limit, start: limit, changes: [2, -2])
+  expect tank.lowest(0, 2) == Extreme { level: limit, position: 0 }
+  expect tank.highest(0, 2) == Extreme { level: limit, position: 0 }
 }
 
 test "a search finds the first level that's strictly past a mark" {
@@ -61,6 +79,8 @@ test "answers reflect the edits that were made by acting on them" {
   expect amounts(tank, 4, 9) == [0, 2, 0, 0] and tank.next_below(1, 0) == 6
 
   _ = tank.remove(1)
+  expect tank.lowest(0, 8) == Extreme { level: 0, position: 1 }
+  expect tank.highest(0, 8) == Extreme { level: 7, position: 4 }
   expect amounts(tank, 0, 8) == [0, 5, 5, 0]
 }
 
@@ -84,6 +104,8 @@ test "an amount is exact when it's too large for one entry" {
 test "a question about a bad range is refused" {
   tank = sample()
   (from, to) = each((4, 3), (0, 9), (-1, 3), (9, 9), (Int.min_value(), Int.max_value()))
+  expect tank.lowest(from, to) fails BadRange { from, to, size: 8 }
+  expect tank.highest(from, to) fails BadRange { from, to, size: 8 }
   expect tank.safe_draw(from, to) fails BadRange { from, to, size: 8 }
   expect tank.safe_top_up(from, to) fails BadRange { from, to, size: 8 }
   expect tank.needed_top_up(from, to) fails BadRange { from, to, size: 8 }
@@ -107,4 +129,12 @@ test "every short run in a small tank matches a plain replay" {
       }
     }
   }
+}
+
+test "a refusal is worded as for any other question" {
+  tank = sample()
+  var said = List<Text>()
+  _ = tank.lowest(4, 3) catch problem { said.push("{problem}") }
+  _ = tank.next_below(4, 9) catch problem { said.push("{problem}") }
+  expect said == ["4..3 isn't a range of 8 changes", "position 9 is out of range for 8 changes"]
 }
