@@ -44,6 +44,17 @@ fn main() -> u8 {
   })
 
   time("next_shortfall", calls, () => tank.next_shortfall(rng.below(size)) else size)
+  time("next_below", calls, () => tank.next_below(rng.below(50_000), rng.below(size)) else size)
+  time("lowest", calls, () => {
+    (a, b) = (rng.below(size), rng.below(size))
+    tank.lowest(min(a, b), max(a, b))?.position else size
+  })
+
+  time("safe_draw", calls, () => {
+    (a, b) = (rng.below(size), rng.below(size))
+    Int(tank.safe_draw(min(a, b), max(a, b)))
+  })
+
   time("set", calls, () => {
     tank.set(rng.below(size), random_change(edit rng))
     0

@@ -3,7 +3,7 @@
 // history would miss by far.
 
 import random
-import runninglevel { Outcome, RunningLevel }
+import runninglevel { Extreme, Outcome, RunningLevel }
 
 const size = 1_000_000
 const capacity = 50_000
@@ -33,6 +33,7 @@ fn main() {
 
   check_answers(tank, changes)
   check_searches(tank, changes)
+  check_amounts(edit tank, edit rng)
 
   // A search that went one change at a time would only be slow where breaches are far apart.
   var quiet = List.filled(size, 0)
@@ -117,6 +118,61 @@ fn check_searches(tank: RunningLevel, changes: [Int]) {
   check_each("next_spill", from => tank.next_spill(from) == spills[from])
   check_each("next_shortfall", from => tank.next_shortfall(from) == shortfalls[from])
   check_each("next_breach", from => tank.next_breach(from) == breaches[from])
+
+  (low, high) = (capacity / 10, capacity * 9 / 10)
+  below = next_matches(outcomes, outcome => outcome.level < low)
+  above = next_matches(outcomes, outcome => outcome.level > high)
+  check_each("next_below", from => tank.next_below(low, from) == below[from])
+  check_each("next_above", from => tank.next_above(high, from) == above[from])
+
+  lowest = extremes_to_end(outcomes, (level, best) => level <= best)
+  highest = extremes_to_end(outcomes, (level, best) => level >= best)
+  check_each("lowest", from => tank.lowest(from, size) == lowest[from])
+  check_each("highest", from => tank.highest(from, size) == highest[from])
+}
+
+// For each position, the best level from there to the end.
+fn extremes_to_end(outcomes: [Outcome], is_as_good: fn(Int, Int) -> Bool) -> List<Extreme> {
+  var found = List<Extreme>()
+  var best = Extreme { level: outcomes[size - 1].level, position: size - 1 }
+  for position, outcome in reverse outcomes {
+    if is_as_good(outcome.level, best.level) { best = Extreme { level: outcome.level, position } }
+    found.push(best)
+  }
+
+  found.reversed()
+}
+
+// Tries each amount for real, and one unit more or less, on ranges that cover most of the history.
+fn check_amounts(edit tank: RunningLevel, edit rng: random.Rng) {
+  run_batch("the four amounts", size / 10, _ => {
+    (from, to) = (rng.below(size / 10), size - rng.below(size / 10))
+    (draw, top_up) = (Int(tank.safe_draw(from, to)), Int(tank.safe_top_up(from, to)))
+    (gain, loss) = (Int(tank.needed_top_up(from, to)), Int(tank.needed_draw(from, to)))
+
+    untouched = tank.outcome_between(from, to)
+    least_shortfall = try_extra(edit tank, from, to, capacity).shortfall
+    least_spill = try_extra(edit tank, from, to, -capacity).spill
+
+    is_right = try_extra(edit tank, from, to, -draw).shortfall == untouched.shortfall
+      and try_extra(edit tank, from, to, -draw - 1).shortfall > untouched.shortfall
+      and try_extra(edit tank, from, to, top_up).spill == untouched.spill
+      and try_extra(edit tank, from, to, top_up + 1).spill > untouched.spill
+      and try_extra(edit tank, from, to, gain).shortfall == least_shortfall
+      and (gain == 0 or try_extra(edit tank, from, to, gain - 1).shortfall > least_shortfall)
+      and try_extra(edit tank, from, to, -loss).spill == least_spill
+      and (loss == 0 or try_extra(edit tank, from, to, -loss + 1).spill > least_spill)
+
+    if not is_right { panic("an amount is wrong for {from}..{to}") }
+  })
+}
+
+// The outcome of a range with one more change at its start, which is then taken out again.
+fn try_extra(edit tank: RunningLevel, from: Int, to: Int, change: Int) -> Outcome {
+  tank.insert(from, change)
+  outcome = tank.outcome_between(from, to + 1)
+  _ = tank.remove(from)
+  outcome
 }
 
 // For each position, the first match at or after it.
