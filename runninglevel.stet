@@ -8,9 +8,10 @@ pub module
 must only panic explicitly
 
 import ./core/clamping {
-  Breach, Limits, Side, could_follow, exact, max_size, replay, replay_conserves, replay_resumes,
+  Breach, Limits, Side, could_follow, exact, furthest, max_size, replay, replay_conserves,
+  replay_resumes,
 }
-import ./core/summary { Summary }
+import ./core/summary { Spare, extremes_decide_extra }
 import ./core/tree { Tree, log2, stays_shallow, steps }
 
 // What came of some changes: the `level` after the last of them, the `spill` that overflowed the
@@ -378,11 +379,14 @@ fn RunningLevel.extreme(self, side: Side, from: Int, to: Int) -> Extreme? fails 
 
   claim steps() <= 3 * @walk_steps() + @range_steps()
 
+  proof stays_shallow(@tree)
   if not 0 <= from <= to <= @size() { fail BadRange { from, to, size: @size() } }
   if from == to { return none }
 
   // A summary counts the level that it starts from, so this one starts after the first entry.
-  level = @summarize(from + 1, to).furthest_from(@limits, @after_first(from + 1).level, side)
+  rest = @tree.summarize(@limits, from + 1, to)
+  level = rest.furthest_from(@limits, @after_first(from + 1), side)
+  proof furthest_is_an_entry(self, side, from, to)
   just_short = if side is :low { i128(level) + 1 } else { i128(level) - 1 }
   position = @next_past(side, just_short, from) else never
   Extreme { level, position }
@@ -458,8 +462,7 @@ pub fn RunningLevel.safe_draw(self, from: Int, to: Int) -> i128 fails BadRange {
 
   claim steps() <= @walk_steps() + @range_steps()
 
-  summary = @summarize(from, to)
-  max(summary.spare_stock(@limits, @after_first(from).level), 0)
+  max(@spare(from, to).stock, 0)
 }
 
 // The largest gain that can be inserted at `from` without adding to the spill of `from..to`.
@@ -478,8 +481,7 @@ pub fn RunningLevel.safe_top_up(self, from: Int, to: Int) -> i128 fails BadRange
 
   claim steps() <= @walk_steps() + @range_steps()
 
-  summary = @summarize(from, to)
-  max(summary.spare_room(@limits, @after_first(from).level), 0)
+  max(@spare(from, to).room, 0)
 }
 
 // The smallest gain at `from` that brings the shortfall of `from..to` as low as any gain there
@@ -501,8 +503,7 @@ pub fn RunningLevel.needed_top_up(self, from: Int, to: Int) -> i128 fails BadRan
 
   claim steps() <= @walk_steps() + @range_steps()
 
-  summary = @summarize(from, to)
-  max(-summary.spare_stock(@limits, @after_first(from).level), 0)
+  max(-@spare(from, to).stock, 0)
 }
 
 // The smallest loss at `from` that brings the spill of `from..to` as low as any loss there could.
@@ -524,22 +525,27 @@ pub fn RunningLevel.needed_draw(self, from: Int, to: Int) -> i128 fails BadRange
 
   claim steps() <= @walk_steps() + @range_steps()
 
-  summary = @summarize(from, to)
-  max(-summary.spare_room(@limits, @after_first(from).level), 0)
+  max(-@spare(from, to).room, 0)
 }
 
-fn RunningLevel.summarize(self, from: Int, to: Int) -> Summary fails BadRange {
+fn RunningLevel.spare(self, from: Int, to: Int) -> Spare fails BadRange {
   claim succeeds == (0 <= from <= to <= @size())
   claim if fails BadRange(problem) { problem == BadRange { from, to, size: @size() } }
   claim if succeeds {
-    result.limits == @limits and result.changes == @history()[from..to]
+    every change: i128 { @is_predicted_by(result, change, from, to) }
   }
 
-  claim steps() <= @range_steps()
+  claim steps() <= @walk_steps() + @range_steps()
 
   proof stays_shallow(@tree)
   if not 0 <= from <= to <= @size() { fail BadRange { from, to, size: @size() } }
-  @tree.summarize(@limits, from, to)
+  spare = @tree.summarize(@limits, from, to).spare(@limits, @after_first(from).level)
+  proof replay_resumes(@limits, Exact { level: @start }, @history()[..from], @history()[from..to])
+  prove every change: i128 { @is_predicted_by(spare, change, from, to) } by {
+    extremes_decide_extra(@limits, @replayed(from), change, @history()[from..to])
+  }
+
+  spare
 }
 
 fn RunningLevel.after_first(self, count: Size) -> Outcome {
@@ -622,6 +628,17 @@ spec fn RunningLevel.is_breach(self, breach: Breach, position: Int) -> Bool {
     or (breach is not :spill and @unclamped(position) < @floor())
 }
 
+// Whether an extra change raises each total by just as much as it takes what's spare below 0.
+spec fn RunningLevel.is_predicted_by(self, spare: Spare, change: Int, from: Int, to: Int) -> Bool {
+  require 0 <= from <= to <= @history().size
+
+  extra = @with_extra(change, from, to)
+  added_shortfall = extra.shortfall - (@replayed(to).shortfall - @replayed(from).shortfall)
+  added_spill = extra.spill - (@replayed(to).spill - @replayed(from).spill)
+  added_shortfall == min(spare.stock, 0) - min(spare.stock + change, 0)
+    and added_spill == min(spare.room, 0) - min(spare.room - change, 0)
+}
+
 proof fn total_rises_at_breaches(level: RunningLevel, breach: Breach, from: Int, to: Int) {
   require 0 <= from <= to <= level.history().size
 
@@ -632,4 +649,26 @@ proof fn total_rises_at_breaches(level: RunningLevel, breach: Breach, from: Int,
   decreases to
 
   if from < to { total_rises_at_breaches(level, breach, from, to - 1) }
+}
+
+// The furthest level on the way from a range's first entry is the furthest of its entries.
+proof fn furthest_is_an_entry(tank: RunningLevel, side: Side, from: Int, to: Int) {
+  require 0 <= from < to <= tank.history().size
+
+  spec rest = tank.history()[from + 1..to]
+  spec edge = furthest(tank.limits, tank.replayed(from + 1), rest, side)
+
+  claim any i in from..to { tank.level_of(i) == edge }
+  claim every i in from..to {
+    if side is :low { tank.level_of(i) >= edge } else { tank.level_of(i) <= edge }
+  }
+
+  decreases to
+
+  replay_resumes(tank.limits, Exact { level: tank.start }, tank.history()[..from + 1], rest)
+  prove tank.level_of(to - 1) == replay(tank.limits, tank.replayed(from + 1), rest).level
+  if from + 1 < to {
+    furthest_is_an_entry(tank, side, from, to - 1)
+    prove rest[..rest.size - 1] == tank.history()[from + 1..to - 1]
+  }
 }

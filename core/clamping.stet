@@ -135,3 +135,42 @@ pub proof fn replay_resumes(limits: Limits, start: Exact, first: [Int], second: 
   claim replay(limits, start, first + second)
     == replay(limits, replay(limits, start, first), second)
 }
+
+// The furthest level of two runs is the further of their own two.
+pub proof fn furthest_resumes(
+  limits: Limits,
+  start: Exact,
+  first: [Int],
+  second: [Int],
+  side: Side,
+) {
+  spec earlier = furthest(limits, start, first, side)
+  spec later = furthest(limits, replay(limits, start, first), second, side)
+
+  claim furthest(limits, start, first + second, side)
+    == if side is :low { min(earlier, later) } else { max(earlier, later) }
+
+  replay_resumes(limits, start, first, second)
+  if second.size > 0 {
+    furthest_resumes(limits, start, first, second[..second.size - 1], side)
+    prove (first + second)[..(first + second).size - 1] == first + second[..second.size - 1]
+  }
+}
+
+// A replay reaches its furthest level, and never goes past it.
+pub proof fn furthest_is_reached(limits: Limits, start: Exact, changes: [Int], side: Side) {
+  spec edge = furthest(limits, start, changes, side)
+
+  claim any count in 0..=changes.size { replay(limits, start, changes[..count]).level == edge }
+  claim every count in 0..=changes.size {
+    spec level = replay(limits, start, changes[..count]).level
+    if side is :low { level >= edge } else { level <= edge }
+  }
+
+  prove changes[..changes.size] == changes
+  if changes.size > 0 {
+    spec most = changes[..changes.size - 1]
+    furthest_is_reached(limits, start, most, side)
+    prove every count in 0..changes.size { most[..count] == changes[..count] }
+  }
+}

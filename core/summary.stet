@@ -5,8 +5,8 @@
 // it lasts to the end, and when there's no room for that, it spills.
 
 import ./clamping {
-  Exact, Limits, Outcome, Side, could_follow, exact, furthest, has_room, max_size, replay,
-  replay_resumes,
+  Exact, Limits, Outcome, Side, could_follow, exact, furthest, furthest_resumes, has_room, max_size,
+  replay, replay_resumes,
 }
 
 pub type Summary {
@@ -27,10 +27,15 @@ pub type Summary {
 
 pub fn Summary.of(limits: Limits, changes: [Int]) -> Summary {
   claim result.limits == limits and result.changes == changes
+  claim Limits.apply.calls.size == 2 * changes.size
 
   var from_floor = Outcome { level: limits.floor }, peak = limits.floor
   var from_ceiling = Outcome { level: limits.ceiling }, trough = limits.ceiling
-  for change in changes {
+  for done, change in changes {
+    invariant could_follow(Outcome { level: limits.floor }, from_floor, done)
+    invariant could_follow(Outcome { level: limits.ceiling }, from_ceiling, done)
+    invariant Limits.apply.calls.size == 2 * done
+
     from_floor = limits.apply(from_floor, change)
     from_ceiling = limits.apply(from_ceiling, change)
     peak = max(peak, from_floor.level)
@@ -68,17 +73,19 @@ pub fn Summary.apply(self, limits: Limits, before: Outcome) -> Outcome {
   }
 }
 
-// The lowest or the highest level on the way from `level`, which counts as one of them.
+// The lowest or the highest level on the way from `before`, whose own level counts too.
 //
 // Stock lifts the lowest level off the floor once it has met all the shortfall, but never above
 // where a full tank would get to. Room does the same for the highest.
-pub fn Summary.furthest_from(self, limits: Limits, level: Int, side: Side) -> Int {
-  proved require limits == @limits and limits.floor <= level <= limits.ceiling
-  claim result == furthest(limits, Exact { level }, @changes, side)
+pub fn Summary.furthest_from(self, limits: Limits, before: Outcome, side: Side) -> Int {
+  proved require limits == @limits and limits.floor <= before.level <= limits.ceiling
+  claim result == furthest(limits, exact(before), @changes, side)
 
+  proof extremes_decide_furthest(limits, exact(before), @changes)
+  level = i128(before.level)
   match side {
-    :low => Int(min(max(i128(level) - @from_floor.shortfall, limits.floor), @trough))
-    :high => Int(max(min(i128(level) + @from_ceiling.spill, limits.ceiling), @peak))
+    :low => Int(min(max(level - @from_floor.shortfall, limits.floor), @trough))
+    :high => Int(max(min(level + @from_ceiling.spill, limits.ceiling), @peak))
   }
 }
 
@@ -92,30 +99,31 @@ pub fn Summary.then(self, limits: Limits, next: Summary) -> Summary {
   proof {
     replay_resumes(limits, Exact { level: limits.floor }, @changes, next.changes)
     replay_resumes(limits, Exact { level: limits.ceiling }, @changes, next.changes)
+    furthest_resumes(limits, Exact { level: limits.floor }, @changes, next.changes, :high)
+    furthest_resumes(limits, Exact { level: limits.ceiling }, @changes, next.changes, :low)
   }
 
   Summary {
     from_floor: next.apply(limits, @from_floor),
     from_ceiling: next.apply(limits, @from_ceiling),
-    peak: max(@peak, next.furthest_from(limits, @from_floor.level, :high)),
-    trough: min(@trough, next.furthest_from(limits, @from_ceiling.level, :low)),
+    peak: max(@peak, next.furthest_from(limits, @from_floor, :high)),
+    trough: min(@trough, next.furthest_from(limits, @from_ceiling, :low)),
     limits: proof_only(limits),
     changes: proof_only(@changes + next.changes),
   }
 }
 
-// How far a starting level is above the lowest one that leaves the run with its least shortfall.
-// It's negative if the level is below that.
-pub fn Summary.spare_stock(self, limits: Limits, level: Int) -> i128 {
-  avoidable_shortfall = @from_floor.shortfall - @from_ceiling.shortfall
-  i128(level) - limits.floor - avoidable_shortfall
-}
+// How far a starting level can fall (`stock`) before the run has more shortfall than it must, and
+// how far it can rise (`room`) before it has more spill. Each is negative if it already has.
+pub data Spare { stock: i128, room: i128 }
 
-// How far a starting level is below the highest one that leaves the run with its least spill.
-// It's negative if the level is above that.
-pub fn Summary.spare_room(self, limits: Limits, level: Int) -> i128 {
+pub fn Summary.spare(self, limits: Limits, level: Int) -> Spare {
+  avoidable_shortfall = @from_floor.shortfall - @from_ceiling.shortfall
   avoidable_spill = @from_ceiling.spill - @from_floor.spill
-  i128(limits.ceiling) - level - avoidable_spill
+  Spare {
+    stock: i128(level) - limits.floor - avoidable_shortfall,
+    room: i128(limits.ceiling) - level - avoidable_spill,
+  }
 }
 
 // The replays from the two limits decide the replay from any level between them.
@@ -140,4 +148,49 @@ proof fn extremes_decide(limits: Limits, before: Exact, changes: [Int]) {
   claim low.level == high.level or (low.spill == 0 and high.shortfall == 0)
 
   if changes.size > 0 { extremes_decide(limits, before, changes[..changes.size - 1]) }
+}
+
+// They decide its lowest and highest levels too.
+proof fn extremes_decide_furthest(limits: Limits, before: Exact, changes: [Int]) {
+  require limits.floor <= before.level <= limits.ceiling
+
+  spec low = replay(limits, Exact { level: limits.floor }, changes)
+  spec high = replay(limits, Exact { level: limits.ceiling }, changes)
+  spec peak = furthest(limits, Exact { level: limits.floor }, changes, :high)
+  spec trough = furthest(limits, Exact { level: limits.ceiling }, changes, :low)
+
+  claim furthest(limits, before, changes, :low)
+    == min(max(before.level - low.shortfall, limits.floor), trough)
+  claim furthest(limits, before, changes, :high)
+    == max(min(before.level + high.spill, limits.ceiling), peak)
+  claim limits.floor <= trough <= high.level and low.level <= peak <= limits.ceiling
+  claim (high.shortfall == 0 or trough == limits.floor)
+    and (low.spill == 0 or peak == limits.ceiling)
+
+  extremes_decide(limits, before, changes)
+  if changes.size > 0 {
+    extremes_decide(limits, before, changes[..changes.size - 1])
+    extremes_decide_furthest(limits, before, changes[..changes.size - 1])
+  }
+}
+
+// And they decide the totals, with or without one extra change in front of the run.
+pub proof fn extremes_decide_extra(limits: Limits, before: Exact, change: Int, changes: [Int]) {
+  require limits.floor <= before.level <= limits.ceiling
+
+  spec low = replay(limits, Exact { level: limits.floor }, changes)
+  spec high = replay(limits, Exact { level: limits.ceiling }, changes)
+  spec plain = replay(limits, before, changes)
+  spec extra = replay(limits, Exact { level: before.level }, [change] + changes)
+  spec stock = before.level - limits.floor
+  spec room = limits.ceiling - before.level
+
+  claim plain.shortfall - before.shortfall == max(high.shortfall, low.shortfall - stock)
+  claim plain.spill - before.spill == max(low.spill, high.spill - room)
+  claim extra.shortfall == max(high.shortfall, low.shortfall - stock - change)
+  claim extra.spill == max(low.spill, high.spill - room + change)
+
+  replay_resumes(limits, Exact { level: before.level }, [change], changes)
+  extremes_decide(limits, before, changes)
+  extremes_decide(limits, replay(limits, Exact { level: before.level }, [change]), changes)
 }

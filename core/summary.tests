@@ -31,7 +31,7 @@ fn expect_exact(limits: Limits, first: [Int], second: [Int]) {
     changes = first + second
     levels =
       List.filled_by(changes.size + 1, count => limits.apply_each(before, changes[..count]).level)
-    expect summary.furthest_from(limits, level, :low) == levels.min()
-    expect summary.furthest_from(limits, level, :high) == levels.max()
+    expect summary.furthest_from(limits, before, :low) == levels.min()
+    expect summary.furthest_from(limits, before, :high) == levels.max()
   }
 }

@@ -5,7 +5,8 @@
 must not panic
 
 import ./clamping {
-  Breach, Limits, Outcome, Side, could_follow, exact, has_room, max_size, replay, replay_resumes,
+  Breach, Limits, Outcome, Side, could_follow, exact, furthest_is_reached, has_room, max_size,
+  replay, replay_resumes,
 }
 import ./summary { Summary }
 
@@ -237,11 +238,19 @@ pub fn Tree.count_until_past(
   claim steps() <= (if from > 0 { walk } else { 0 }) + (if result is none { 0 } else { walk })
   decreases @height
 
-  if not side.is_past(@summary.furthest_from(limits, before.level, side), mark) { return none }
+  proof furthest_is_reached(limits, exact(before), @changes(), side)
+  if not side.is_past(@summary.furthest_from(limits, before, side), mark) { return none }
   match @shape {
     :leaf(changes) => {
       var outcome = limits.apply_each(before, changes[..from])
       for count in from..changes.size {
+        invariant exact(outcome) == replay(limits, exact(before), changes[..count])
+        invariant could_follow(before, outcome, count)
+        invariant steps() == count
+        invariant every earlier in from..count {
+          not side.is_past(replay(limits, exact(before), changes[..earlier]).level, mark)
+        }
+
         if side.is_past(outcome.level, mark) { return count }
         outcome = limits.apply(outcome, changes[count])
       }
@@ -256,6 +265,13 @@ pub fn Tree.count_until_past(
       }
 
       middle = left.summary.apply(limits, before)
+      prove every count in left.size..=@size {
+        replay(limits, exact(before), @changes()[..count])
+          == replay(limits, exact(middle), right.changes()[..count - left.size])
+      } by {
+        replay_resumes(limits, exact(before), left.changes(), right.changes()[..count - left.size])
+      }
+
       left.size + try right.count_until_past(limits, middle, side, mark, max(from - left.size, 0))
     }
   }
