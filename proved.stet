@@ -1,6 +1,7 @@
 // What can only be proved from the caller's side.
 
-import ./runninglevel { RunningLevel }
+import ./core/clamping { Exact, Limits, exact, replay, replay_resumes }
+import ./runninglevel { Outcome, RunningLevel }
 
 // These make every call with any arguments, to prove that each one ends and doesn't panic. From out
 // here, that also covers any `require` that a call may be given later.
@@ -28,6 +29,20 @@ pub fn ask_anything(tank: RunningLevel, from: Int, to: Int) {
   _ = tank.next_breach(from) catch _ {}
 }
 
+pub fn plan_anything(tank: RunningLevel, from: Int, to: Int, mark: Int) {
+  claim never panics except ["deep recursion"]
+  claim terminates
+
+  _ = tank.lowest(from, to) catch _ {}
+  _ = tank.highest(from, to) catch _ {}
+  _ = tank.next_below(mark, from) catch _ {}
+  _ = tank.next_above(mark, from) catch _ {}
+  _ = tank.safe_draw(from, to) catch _ {}
+  _ = tank.safe_top_up(from, to) catch _ {}
+  _ = tank.needed_top_up(from, to) catch _ {}
+  _ = tank.needed_draw(from, to) catch _ {}
+}
+
 pub fn edit_anywhere(edit tank: RunningLevel, position: Int, change: Int) {
   claim never panics except ["deep recursion"]
   claim terminates
@@ -52,7 +67,7 @@ pub fn insert_anywhere(edit tank: RunningLevel, position: Int, change: Int) {
   tank.insert(position, change) catch _ {}
 }
 
-// A call's own claims can't see its defaults, so these two leave the arguments out.
+// A call's own claims can't see its defaults, so these three leave the arguments out.
 
 pub fn make_without_changes(floor: Int, ceiling: Int, start: Int) -> RunningLevel {
   claim if succeeds { result.size() == 0 }
@@ -72,4 +87,44 @@ pub fn search_from_start(tank: RunningLevel) -> (Size?, Size?, Size?) {
   }
 
   (tank.next_spill(), tank.next_shortfall(), tank.next_breach())
+}
+
+pub fn search_marks_from_start(tank: RunningLevel, mark: Int) -> (Size?, Size?) {
+  claim succeeds
+  claim if succeeds and result is (below, above) {
+    every i in 0..(below else tank.size()) { tank.level_of(i) >= mark }
+      and every i in 0..(above else tank.size()) { tank.level_of(i) <= mark }
+  }
+
+  (tank.next_below(mark), tank.next_above(mark))
+}
+
+// The amounts' claims imagine an extra entry. Really inserting it has the same outcome.
+pub fn insert_extra(edit tank: RunningLevel, change: Int, from: Int, to: Int) -> Outcome {
+  require 0 <= from <= to <= tank.size()
+  claim succeeds and exact(result) == (old tank).with_extra(change, from, to)
+
+  spec was = tank
+  tank.insert(from, change)
+  proof {
+    prove tank.history()[..from] == was.history()[..from]
+    prove tank.history()[from..to + 1] == [change] + was.history()[from..to]
+    spec limits = Limits { floor: tank.floor(), ceiling: tank.ceiling() }
+    spec range = tank.history()[from..to + 1]
+    replay_resumes(limits, Exact { level: tank.start }, tank.history()[..from], range)
+    totals_carry_over(limits, tank.replayed(from), range)
+  }
+
+  tank.outcome_between(from, to + 1)
+}
+
+// The totals that a replay starts with are just added to its own.
+proof fn totals_carry_over(limits: Limits, before: Exact, changes: [Int]) {
+  spec alone = replay(limits, Exact { level: before.level }, changes)
+
+  claim replay(limits, before, changes) == Exact {
+    level: alone.level,
+    spill: before.spill + alone.spill,
+    shortfall: before.shortfall + alone.shortfall,
+  }
 }

@@ -460,6 +460,12 @@ pub fn RunningLevel.safe_draw(self, from: Int, to: Int) -> i128 fails BadRange {
       > @replayed(to).shortfall - @replayed(from).shortfall
   }
 
+  // It never sells what isn't there, or makes the spill worse.
+  claim if succeeds {
+    result <= @replayed(from).level - @floor()
+      and @with_extra(-result, from, to).spill <= @replayed(to).spill - @replayed(from).spill
+  }
+
   claim steps() <= @walk_steps() + @range_steps()
 
   max(@spare(from, to).stock, 0)
@@ -477,6 +483,13 @@ pub fn RunningLevel.safe_top_up(self, from: Int, to: Int) -> i128 fails BadRange
 
   claim if succeeds {
     @with_extra(result + 1, from, to).spill > @replayed(to).spill - @replayed(from).spill
+  }
+
+  // It never buys what there's no room for, or makes the shortfall worse.
+  claim if succeeds {
+    result <= @ceiling() - @replayed(from).level
+      and @with_extra(result, from, to).shortfall
+        <= @replayed(to).shortfall - @replayed(from).shortfall
   }
 
   claim steps() <= @walk_steps() + @range_steps()
@@ -501,6 +514,11 @@ pub fn RunningLevel.needed_top_up(self, from: Int, to: Int) -> i128 fails BadRan
     }
   }
 
+  // Curing a shortfall never causes a spill.
+  claim if succeeds {
+    @with_extra(result, from, to).spill == @replayed(to).spill - @replayed(from).spill
+  }
+
   claim steps() <= @walk_steps() + @range_steps()
 
   max(-@spare(from, to).stock, 0)
@@ -523,6 +541,11 @@ pub fn RunningLevel.needed_draw(self, from: Int, to: Int) -> i128 fails BadRange
     }
   }
 
+  // Curing a spill never causes a shortfall.
+  claim if succeeds {
+    @with_extra(-result, from, to).shortfall == @replayed(to).shortfall - @replayed(from).shortfall
+  }
+
   claim steps() <= @walk_steps() + @range_steps()
 
   max(-@spare(from, to).room, 0)
@@ -535,12 +558,19 @@ fn RunningLevel.spare(self, from: Int, to: Int) -> Spare fails BadRange {
     every change: i128 { @is_predicted_by(result, change, from, to) }
   }
 
+  claim if succeeds {
+    result.stock <= @replayed(from).level - @floor()
+      and result.room <= @ceiling() - @replayed(from).level
+      and result.stock + result.room >= 0
+  }
+
   claim steps() <= @walk_steps() + @range_steps()
 
   proof stays_shallow(@tree)
   if not 0 <= from <= to <= @size() { fail BadRange { from, to, size: @size() } }
   spare = @tree.summarize(@limits, from, to).spare(@limits, @after_first(from).level)
   proof replay_resumes(@limits, Exact { level: @start }, @history()[..from], @history()[from..to])
+  proof extremes_decide_extra(@limits, @replayed(from), 0, @history()[from..to])
   prove every change: i128 { @is_predicted_by(spare, change, from, to) } by {
     extremes_decide_extra(@limits, @replayed(from), change, @history()[from..to])
   }

@@ -189,6 +189,8 @@ pub proof fn extremes_decide_extra(limits: Limits, before: Exact, change: Int, c
   claim plain.spill - before.spill == max(low.spill, high.spill - room)
   claim extra.shortfall == max(high.shortfall, low.shortfall - stock - change)
   claim extra.spill == max(low.spill, high.spill - room + change)
+  claim high.shortfall <= low.shortfall and low.spill <= high.spill
+  claim (low.shortfall - high.shortfall) + (high.spill - low.spill) <= stock + room
 
   replay_resumes(limits, Exact { level: before.level }, [change], changes)
   extremes_decide(limits, before, changes)

@@ -54,6 +54,14 @@ fn main() {
   _ = tank.next_spill(from) catch _ {}
   _ = tank.next_shortfall(from) catch _ {}
   _ = tank.next_breach(from) catch _ {}
+  _ = tank.lowest(from, to) catch _ {}
+  _ = tank.highest(from, to) catch _ {}
+  _ = tank.next_below(change, from) catch _ {}
+  _ = tank.next_above(change, from) catch _ {}
+  _ = tank.safe_draw(from, to) catch _ {}
+  _ = tank.safe_top_up(from, to) catch _ {}
+  _ = tank.needed_top_up(from, to) catch _ {}
+  _ = tank.needed_draw(from, to) catch _ {}
 }
 END
 
