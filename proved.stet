@@ -104,11 +104,8 @@ pub fn insert_extra(edit tank: RunningLevel, change: Int, from: Int, to: Int) ->
   require 0 <= from <= to <= tank.size()
   claim succeeds and exact(result) == (old tank).with_extra(change, from, to)
 
-  spec was = tank
   tank.insert(from, change)
   proof {
-    prove tank.history()[..from] == was.history()[..from]
-    prove tank.history()[from..to + 1] == [change] + was.history()[from..to]
     spec limits = Limits { floor: tank.floor(), ceiling: tank.ceiling() }
     spec range = tank.history()[from..to + 1]
     replay_resumes(limits, Exact { level: tank.start }, tank.history()[..from], range)

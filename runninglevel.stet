@@ -570,7 +570,6 @@ fn RunningLevel.spare(self, from: Int, to: Int) -> Spare fails BadRange {
   if not 0 <= from <= to <= @size() { fail BadRange { from, to, size: @size() } }
   spare = @tree.summarize(@limits, from, to).spare(@limits, @after_first(from).level)
   proof replay_resumes(@limits, Exact { level: @start }, @history()[..from], @history()[from..to])
-  proof extremes_decide_extra(@limits, @replayed(from), 0, @history()[from..to])
   prove every change: i128 { @is_predicted_by(spare, change, from, to) } by {
     extremes_decide_extra(@limits, @replayed(from), change, @history()[from..to])
   }
@@ -697,8 +696,5 @@ proof fn furthest_is_an_entry(tank: RunningLevel, side: Side, from: Int, to: Int
 
   replay_resumes(tank.limits, Exact { level: tank.start }, tank.history()[..from + 1], rest)
   prove tank.level_of(to - 1) == replay(tank.limits, tank.replayed(from + 1), rest).level
-  if from + 1 < to {
-    furthest_is_an_entry(tank, side, from, to - 1)
-    prove rest[..rest.size - 1] == tank.history()[from + 1..to - 1]
-  }
+  if from + 1 < to { furthest_is_an_entry(tank, side, from, to - 1) }
 }

@@ -150,10 +150,8 @@ pub proof fn furthest_resumes(
   claim furthest(limits, start, first + second, side)
     == if side is :low { min(earlier, later) } else { max(earlier, later) }
 
-  replay_resumes(limits, start, first, second)
   if second.size > 0 {
     furthest_resumes(limits, start, first, second[..second.size - 1], side)
-    prove (first + second)[..(first + second).size - 1] == first + second[..second.size - 1]
   }
 }
 
@@ -167,10 +165,7 @@ pub proof fn furthest_is_reached(limits: Limits, start: Exact, changes: [Int], s
     if side is :low { level >= edge } else { level <= edge }
   }
 
-  prove changes[..changes.size] == changes
   if changes.size > 0 {
-    spec most = changes[..changes.size - 1]
-    furthest_is_reached(limits, start, most, side)
-    prove every count in 0..changes.size { most[..count] == changes[..count] }
+    furthest_is_reached(limits, start, changes[..changes.size - 1], side)
   }
 }

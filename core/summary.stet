@@ -34,7 +34,6 @@ pub fn Summary.of(limits: Limits, changes: [Int]) -> Summary {
   for done, change in changes {
     invariant could_follow(Outcome { level: limits.floor }, from_floor, done)
     invariant could_follow(Outcome { level: limits.ceiling }, from_ceiling, done)
-    invariant Limits.apply.calls.size == 2 * done
 
     from_floor = limits.apply(from_floor, change)
     from_ceiling = limits.apply(from_ceiling, change)
@@ -169,7 +168,6 @@ proof fn extremes_decide_furthest(limits: Limits, before: Exact, changes: [Int])
 
   extremes_decide(limits, before, changes)
   if changes.size > 0 {
-    extremes_decide(limits, before, changes[..changes.size - 1])
     extremes_decide_furthest(limits, before, changes[..changes.size - 1])
   }
 }

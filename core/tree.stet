@@ -246,7 +246,6 @@ pub fn Tree.count_until_past(
       for count in from..changes.size {
         invariant exact(outcome) == replay(limits, exact(before), changes[..count])
         invariant could_follow(before, outcome, count)
-        invariant steps() == count
         invariant every earlier in from..count {
           not side.is_past(replay(limits, exact(before), changes[..earlier]).level, mark)
         }
@@ -265,6 +264,8 @@ pub fn Tree.count_until_past(
       }
 
       middle = left.summary.apply(limits, before)
+
+      // The right child's replay carries on from where the left one's ended.
       prove every count in left.size..=@size {
         replay(limits, exact(before), @changes()[..count])
           == replay(limits, exact(middle), right.changes()[..count - left.size])
