@@ -2,7 +2,7 @@
 
 A Stet package for an editable sequence of gains and losses, applied to a level with a floor and a ceiling.
 
-A battery, a water tank or a stockroom can't go below empty or above full, so running totals give the wrong answer. A `RunningLevel` gives the level at any position, totals what overflowed (the *spill*) or went unmet (the *shortfall*) in any range, and finds the next place where either happens. You can edit it anywhere, and it never replays the history.
+A battery, a water tank or a stockroom can't go below empty or above full, so running totals give the wrong answer. A `RunningLevel` gives the level at any position, totals what overflowed (the *spill*) or went unmet (the *shortfall*) in any range, and finds the next place where either happens. It also helps you plan ahead, with low points, reserve marks, and how much to draw or top up. You can edit it anywhere, and it never replays the history.
 
 ## Using it
 
@@ -25,7 +25,7 @@ fn main() {
 }
 ```
 
-demo/main.stet is a longer example, which plans a day for a home battery. To try it, run `stet build demo/main.stet -o tmp/demo && tmp/demo`.
+demo/main.stet is a longer example, which plans a day for a home battery, down to what to sell and buy. To try it, run `stet build demo/main.stet -o tmp/demo && tmp/demo`.
 
 | Call | What it does |
 |-|-|
@@ -48,11 +48,42 @@ demo/main.stet is a longer example, which plans a day for a home battery. To try
 - Because of that `panic`, code under `must not panic` can't call `push` or `insert`. It can make every other call (test/importers.sh).
 - Landing exactly on a limit is neither a spill nor a shortfall.
 
+## Planning ahead
+
+These eight questions change nothing, and take positions and ranges as the calls above do. An entry's level is the level just after it, once clamped.
+
+| Call | What it gives |
+|-|-|
+| `lowest(from, to)`, `highest(from, to)` | An `Extreme`: the lowest or highest `level` of the range's entries, and the `position` of the first that has it. The level before the range doesn't count, so an empty range gives none. |
+| `next_below(mark, from = 0)`, `next_above(mark, from = 0)` | The first position at or after `from` whose level is strictly below or above the mark, or none. The level needn't have just crossed the mark, which can be any Int. |
+| `safe_draw(from, to)` | The largest draw that adds no shortfall to what the range already has. |
+| `safe_top_up(from, to)` | The largest top-up that adds no spill to what the range already has. |
+| `needed_top_up(from, to)` | The smallest top-up that brings the shortfall as low as any top-up there could. Some may remain. |
+| `needed_draw(from, to)` | The smallest draw that brings the spill as low as any draw there could. Some may remain. |
+
+```stet
+// The levels are 3, 10, 4, 1, 5, 0, 3 and 0. Position 1 spills 2, and position 5 is 3 short.
+var tank = RunningLevel.new(floor: 0, ceiling: 10, start: 5, changes: [-2, 9, -6, -3, 4, -8, 3, -3])
+
+tank.lowest(0, 5)         // Level 1, at position 3.
+tank.next_below(4, 1)     // 3
+tank.safe_draw(0, 5)      // 3, though the lowest level is 1, since the spill makes up for 2 of it.
+tank.needed_top_up(0, 8)  // 0, since a top-up this early would spill before it's needed.
+tank.needed_top_up(4, 8)  // 3
+
+tank.insert(4, 3)         // Now nothing is short.
+```
+
+- Each amount is for one extra entry inserted at `from`, where a draw is a loss and a top-up is a gain. It counts the spill and shortfall of that entry and the range's own.
+- Nothing after the range counts, so a safe draw can still leave you short later. To cover the rest of the sequence, end the range at `size()`.
+- An amount is 0 or more. It's an i128, since between very wide limits it can be too large for one entry. `Int.of(amount)` is none if so.
+- For an empty range, the safe amounts are the distances to the floor and the ceiling, and the needed ones are 0.
+
 ## Speed
 
-The changes are kept in a balanced tree. Each node records what its changes do to an empty tank and to a full one, and those two decide what they do to any level (core/summary.stet). `new` and `changes` take O(n) time, `final_outcome` and the table's last row O(1), and the rest O(log n).
+The changes are kept in a balanced tree. Each node records what its changes do to an empty tank and to a full one, including how high the empty one gets and how low the full one does. Those two decide what they do to any level (core/summary.stet). `new` and `changes` take O(n) time, `final_outcome` and the first table's last row O(1), and the rest O(log n).
 
-With a million changes, bench/main.stet measured 0.3 to 1 µs for a query, 1 to 2 µs for an edit at a random position, and under 20 ms for `new`.
+With a million changes, bench/main.stet measured 0.4 to 1 µs for a level, a total or a search, 2 to 3 µs for a lowest level or an amount, 1 to 2 µs for an edit at a random position, and under 20 ms for `new`.
 
 ## What's proved
 
@@ -62,6 +93,11 @@ For any limits, changes and edits:
 - A level is never below the floor or above the ceiling.
 - The final level is the starting level plus the changes, minus the spill, plus the shortfall. The same goes for any range.
 - A reported spill or shortfall is real, and is the earliest from where you asked. If none is reported, there is none from there on.
+- The same goes for a reported level below or above a mark.
+- A reported lowest or highest level is that of the entry at its position. No entry in the range goes further, and no earlier one ties. Only an empty range has none.
+- A safe draw adds no shortfall to its range, and nor does any smaller one, but one unit more would. It adds no spill either, and is no more than the tank holds. The same goes for a safe top-up, the other way round.
+- A needed top-up leaves as little shortfall as any extra entry there could, and any smaller one leaves more. It adds no spill. The same goes for a needed draw, the other way round.
+- Really inserting the extra entry gives the totals that those two rules speak of (proved.stet).
 - An edit changes just the entry that it names, and a refused edit changes nothing. A call is refused exactly when its limits, position or range are invalid, and the failure has the right reason, position and size.
 - In a tree of n changes, no leaf is more than 2 log₂ n + 1 levels below the root, or holds more than 63 changes.
 - No call panics, whatever its arguments, while there are fewer than 2⁴⁸ changes (proved.stet). So no total overflows.
@@ -71,7 +107,9 @@ For any limits, changes and edits:
 |-|-|
 | `size`, `floor`, `ceiling`, `final_outcome` | 0 |
 | `get`, `level_before` | 2 log₂ n + 64 |
-| `outcome_at`, `outcome_between` and the three searches | 4 log₂ n + 128 |
+| `outcome_at`, `outcome_between` and the five searches | 4 log₂ n + 128 |
+| The four amounts | 6 log₂ n + 318 |
+| `lowest`, `highest` | 10 log₂ n + 446 |
 | `push`, `insert`, `set` | 2 log₂ n + 255 |
 | `remove` | 4 log₂ n + 319 |
 | `changes`, `new` | n and 2n |
@@ -80,7 +118,7 @@ For any limits, changes and edits:
 
 - Steps are the calls of two functions (`steps` in core/tree.stet), and aren't a limit on time or memory. They leave out work that calls neither, such as moving changes within a leaf or copying a tree.
 - A call can still run out of memory. Each recursion has a proved limit on its depth, but your program has to leave it that much stack.
-- In your own code, `claim never panics` isn't proved across `level_before`, `outcome_at`, `outcome_between` or a search, though it is in proved.stet. Use `must not panic` for those.
+- In your own code, `claim never panics` isn't proved across `level_before`, `outcome_at`, `outcome_between`, a search for a spill or a shortfall, `lowest`, `highest` or an amount, though it is in proved.stet. Use `must not panic` for those.
 
 ## What's only tested
 
