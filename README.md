@@ -65,13 +65,13 @@ These eight questions change nothing, and take positions and ranges as the calls
 // The levels are 3, 10, 4, 1, 5, 0, 3 and 0. Position 1 spills 2, and position 5 is 3 short.
 var tank = RunningLevel.new(floor: 0, ceiling: 10, start: 5, changes: [-2, 9, -6, -3, 4, -8, 3, -3])
 
-tank.lowest(0, 5)         // Level 1, at position 3.
-tank.next_below(4, 1)     // 3
-tank.safe_draw(0, 5)      // 3, though the lowest level is 1, since the spill makes up for 2 of it.
-tank.needed_top_up(0, 8)  // 0, since a top-up this early would spill before it's needed.
-tank.needed_top_up(4, 8)  // 3
+expect tank.lowest(0, 5) == Extreme { level: 1, position: 3 }
+expect tank.next_below(4, 1) == 3
+expect tank.safe_draw(0, 5) == 3      // More than the lowest level, since the spill makes up for 2.
+expect tank.needed_top_up(0, 8) == 0  // A top-up this early would spill before it's needed.
 
-tank.insert(4, 3)         // Now nothing is short.
+if Int.of(tank.needed_top_up(4, 8)) is some(amount) { tank.insert(4, amount) }  // It's 3.
+expect tank.next_shortfall() is none
 ```
 
 - Each amount is for one extra entry inserted at `from`, where a draw is a loss and a top-up is a gain. It counts the spill and shortfall of that entry and the range's own.
