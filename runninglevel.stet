@@ -51,6 +51,18 @@ BadRange is Shown {
   }
 }
 
+// Why no change could bring an entry's level to a reading.
+pub type BadReading = outside_limits | change_too_large
+
+BadReading is Shown {
+  fn text(self) -> Text {
+    match self {
+      :outside_limits => "the reading is outside the limits"
+      :change_too_large => "the reading needs a change that's too large for one entry"
+    }
+  }
+}
+
 pub type RunningLevel { limits: Limits, pub readonly start: Int, tree: Tree }
   claim @limits.floor <= @start <= @limits.ceiling and @tree.limits() == @limits
 
@@ -158,6 +170,23 @@ pub fn RunningLevel.set(edit self, position: Int, change: Int) fails BadPosition
   proof stays_shallow(@tree)
   if not 0 <= position < @size() { fail BadPosition { position, size: @size() } }
   @tree.make_edit(@limits, position, :set(change))
+}
+
+// Corrects the change at a position by as little as it takes for its level to be the reading.
+// Returns the new change minus the old one, which can be larger than an Int.
+pub fn RunningLevel.correct_to_reading(edit self, position: Int, reading: Int) -> i128
+    fails BadPosition | BadReading {
+  change = @get(position) else fail BadPosition { position, size: @size() }
+  if not @floor() <= reading <= @ceiling() { fail BadReading.outside_limits }
+
+  // An entry that already agrees keeps its spill or shortfall.
+  before = @after_first(position).level
+  if @limits.apply(Outcome { level: before }, change).level == reading { return 0 }
+
+  // Other changes may be clamped to the reading too, but they're further from the old one.
+  corrected = reading.checked_sub(before) else fail BadReading.change_too_large
+  @tree.make_edit(@limits, position, :set(corrected))
+  i128(corrected) - change
 }
 
 // Takes out the change at a position, and returns it.
