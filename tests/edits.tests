@@ -1,6 +1,6 @@
 import random
 import runninglevel { BadPosition, Outcome, RunningLevel }
-import ./model { Model, expect_same }
+import ./model { Model, correct_both, expect_same }
 
 test "an edit to the past changes what came after it" {
   var tank = RunningLevel.new(floor: 0, ceiling: 10, start: 5)
@@ -39,7 +39,7 @@ test "editing a copy leaves the original alone" {
 }
 
 // A step's first number picks a position, by its remainder.
-type Step = push(Int) | insert(u16, Int) | set(u16, Int) | remove(u16)
+type Step = push(Int) | insert(u16, Int) | set(u16, Int) | reading(u16, Int) | remove(u16)
 
 fn take_step(edit real: RunningLevel, edit model: Model, step: Step) {
   size = model.changes.size
@@ -55,6 +55,9 @@ fn take_step(edit real: RunningLevel, edit model: Model, step: Step) {
     :set(pick, change) => if size > 0 {
       real.set(Int(pick) % size, change)
       model.changes[Int(pick) % size] = change
+    }
+    :reading(pick, reading) => if size > 0 {
+      correct_both(edit real, edit model, Int(pick) % size, reading)
     }
     :remove(pick) => if size > 0 {
       expect real.remove(Int(pick) % size) == model.changes.remove(Int(pick) % size)
@@ -85,6 +88,11 @@ test "a long history of edits matches a plain list" {
     }
 
     take_step(edit real, edit model, step)
+    if round % 10 == 0 {
+      reading = model.floor + rng.below(model.ceiling - model.floor + 1)
+      take_step(edit real, edit model, :reading(u16(rng.below(1 << 16)), reading))
+    }
+
     if round % 400 == 0 { expect_same(real, model) }
   }
 }

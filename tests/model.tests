@@ -1,7 +1,7 @@
 // The spec's words as a plain list that's replayed for every answer. It uses none of the package's
 // code, apart from the records that hold an answer.
 
-import runninglevel { Extreme, Outcome, RunningLevel }
+import runninglevel { BadReading, Extreme, Outcome, RunningLevel }
 
 pub data Model { floor: Int, ceiling: Int, start: Int, changes: List<Int> }
 
@@ -26,6 +26,36 @@ fn Model.step(self, level: Int, change: i128) -> Outcome {
   } else {
     Outcome { level: Int(wanted) }
   }
+}
+
+// The change nearest to an entry's own that makes its level the reading, if any Int does. A larger
+// change never gives a lower level, so this searches by halving.
+fn Model.change_for(self, position: Int, reading: Int) -> Int? {
+  outcomes = @outcomes()
+  before = if position == 0 { @start } else { outcomes[position - 1].level }
+  direction = (i128(reading) - outcomes[position].level).sign()
+  var near = i128(@changes[position])
+  if direction == 0 { return Int(near) }
+
+  var far = i128(if direction > 0 { Int.max_value() } else { Int.min_value() })
+  while (far - near).abs() > 1 {
+    middle = (near + far) / 2
+    still_to_go = i128(reading) - @step(before, middle).level
+    if still_to_go.sign() == direction { near = middle } else { far = middle }
+  }
+
+  if @step(before, far).level == reading { Int(far) } else { none }
+}
+
+// Corrects both to a reading, and expects the same correction, or else a refusal.
+pub fn correct_both(edit real: RunningLevel, edit model: Model, position: Int, reading: Int) {
+  change = model.change_for(position, reading) else {
+    expect real.correct_to_reading(position, reading) fails BadReading(_)
+    return
+  }
+
+  expect real.correct_to_reading(position, reading) == i128(change) - model.changes[position]
+  model.changes[position] = change
 }
 
 pub fn Model.build(self) -> RunningLevel { RunningLevel.new(@floor, @ceiling, @start, @changes) }

@@ -1,4 +1,5 @@
 import runninglevel { BadPosition, BadReading, Outcome, RunningLevel }
+import ./model { Model, correct_both }
 
 const recorded: List<Int> = [-2, 9, -6, -3, 4, -8, 3, -3]
 
@@ -111,4 +112,28 @@ test "a refusal says what was wrong with the position or the reading" {
   expect said == ["position 8 is out of range for 8 changes", "the reading is outside the limits"]
   expect "{BadReading.change_too_large}"
     == "the reading needs a change that's too large for one entry"
+}
+
+// Tries each value as the start, as the one change and as the reading.
+fn expect_readings_match(floor: Int, ceiling: Int, values: [Int]) {
+  for start in values.filter(value => floor <= value <= ceiling) {
+    for change in values {
+      for reading in values {
+        var model = Model { floor, ceiling, start, changes: [change] }
+        var real = model.build()
+        correct_both(edit real, edit model, 0, reading)
+        expect real.changes() == model.changes
+      }
+    }
+  }
+}
+
+test "every reading in a small tank matches a search for the nearest change" {
+  expect_readings_match(-1, each(-1..=3), List.filled_by(13, i => i - 6))
+}
+
+test "readings at the ends of an Int match a search for the nearest change" {
+  (least, most) = (Int.min_value(), Int.max_value())
+  values: List<Int> = [least, least + 1, -2, -1, 0, 1, most - 1, most]
+  expect_readings_match(each(least, -1, 0), each(0, 1, most), values)
 }
