@@ -14,7 +14,7 @@ fn time<E>(name: Str, count: Int, call: fn() -> Int fails E) fails E {
   var checksum = 0
   for _ in 0..count { checksum +%= call() }
   nanoseconds = (Clock.monotonic() - start).micros() * 1000 / count
-  Console.print("{name.pad_end(16)}{nanoseconds.with_commas().pad_start(12)} ns   ({checksum})")
+  Console.print("{name.pad_end(20)}{nanoseconds.with_commas().pad_start(12)} ns   ({checksum})")
 }
 
 fn main() -> u8 {
@@ -66,5 +66,9 @@ fn main() -> u8 {
   })
 
   time("remove", calls, () => tank.remove(rng.below(tank.size())))
+  time("correct_to_reading", calls, () => {
+    Int(tank.correct_to_reading(rng.below(size), rng.below(50_001)))
+  })
+
   0
 }

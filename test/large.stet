@@ -34,6 +34,7 @@ fn main() {
   check_answers(tank, changes)
   check_searches(tank, changes)
   check_amounts(edit tank, edit rng)
+  check_readings(edit tank, changes, edit rng)
 
   // A search that went one change at a time would only be slow where breaches are far apart.
   var quiet = List.filled(size, 0)
@@ -173,6 +174,23 @@ fn try_extra(edit tank: RunningLevel, from: Int, to: Int, change: Int) -> Outcom
   outcome = tank.outcome_between(from, to + 1)
   _ = tank.remove(from)
   outcome
+}
+
+// Corrects every entry in turn, so that each begins at the reading before it. The readings drift
+// from the record, and often agree with it.
+fn check_readings(edit tank: RunningLevel, changes: [Int], edit rng: random.Rng) {
+  var corrected = List<Int>(), level = 0
+  check_each("correct_to_reading", position => {
+    change = changes[position]
+    recorded = (level + change).clamp(0, capacity)
+    reading = (recorded + rng.below(3) - 1).clamp(0, capacity)
+    corrected.push(if reading == recorded { change } else { reading - level })
+    level = reading
+    tank.correct_to_reading(position, reading) == corrected[position] - change
+  })
+
+  if tank.changes() != corrected { panic("the readings left the wrong changes") }
+  if tank.final_outcome().level != level { panic("the final level isn't the last reading") }
 }
 
 // For each position, the first match at or after it.
