@@ -51,6 +51,13 @@ pub fn edit_anywhere(edit tank: RunningLevel, position: Int, change: Int) {
   _ = tank.remove(position) catch _ {}
 }
 
+pub fn correct_to_any_reading(edit tank: RunningLevel, position: Int, reading: Int) {
+  claim never panics except ["deep recursion"]
+  claim terminates
+
+  _ = tank.correct_to_reading(position, reading) catch problem { _ = "{problem}" }
+}
+
 pub fn push_any(edit tank: RunningLevel, change: Int) {
   require tank.size() < 1 << 48
   claim never panics except ["deep recursion"]

@@ -176,15 +176,43 @@ pub fn RunningLevel.set(edit self, position: Int, change: Int) fails BadPosition
 // Returns the new change minus the old one, which can be larger than an Int.
 pub fn RunningLevel.correct_to_reading(edit self, position: Int, reading: Int) -> i128
     fails BadPosition | BadReading {
+  spec was = (old self).history()
+  spec has_entry = 0 <= position < was.size
+
+  claim succeeds == (has_entry and (old self).can_reach(position, reading))
+  claim (fails BadPosition(_)) == not has_entry
+  claim if fails BadPosition(problem) { problem == BadPosition { position, size: was.size } }
+  claim (fails BadReading.outside_limits) == (has_entry and not @floor() <= reading <= @ceiling())
+  claim @history()
+    == if succeeds { was.with_item_at(position, was[position] + result) } else { was }
+  claim @is_set_up_like(old self)
+
+  // The level is the reading, and no smaller correction would have done.
+  claim if succeeds { @level_of(position) == reading }
+  claim if succeeds {
+    every smaller in 1 - result.abs()..result.abs() {
+      (old self).level_if_set(position, was[position] + smaller) != reading
+    }
+  }
+
+  // It never wipes out a spill or a shortfall that the reading agrees with, or makes one up.
+  claim if has_entry and (old self).level_of(position) == reading { succeeds and result == 0 }
+  claim if succeeds and result != 0 { @floor() <= @unclamped(position) <= @ceiling() }
+
+  claim steps() <= 2 * (old self).walk_steps() + (old self).edit_steps()
+
+  proof stays_shallow(@tree)
   change = @get(position) else fail BadPosition { position, size: @size() }
   if not @floor() <= reading <= @ceiling() { fail BadReading.outside_limits }
 
   // An entry that already agrees keeps its spill or shortfall.
   before = @after_first(position).level
+  prove @level_if_set(position, change) == @level_of(position)
   if @limits.apply(Outcome { level: before }, change).level == reading { return 0 }
 
   // Other changes may be clamped to the reading too, but they're further from the old one.
   corrected = reading.checked_sub(before) else fail BadReading.change_too_large
+  prove @level_if_set(position, corrected) == reading
   @tree.make_edit(@limits, position, :set(corrected))
   i128(corrected) - change
 }
@@ -669,6 +697,20 @@ pub spec fn RunningLevel.unclamped(self, position: Int) -> Int {
   require 0 <= position < @history().size
 
   @replayed(position).level + @history()[position]
+}
+
+// The level that an entry would have, if its change were this one.
+pub spec fn RunningLevel.level_if_set(self, position: Int, change: Int) -> Int {
+  require 0 <= position < @history().size
+
+  replay(@limits, Exact { level: @start }, @history()[..position] + [change]).level
+}
+
+// Whether any change that an entry can hold would make its level the reading.
+pub spec fn RunningLevel.can_reach(self, position: Int, reading: Int) -> Bool {
+  require 0 <= position < @history().size
+
+  any change in Int.min_value()..=Int.max_value() { @level_if_set(position, change) == reading }
 }
 
 // What would come of one extra change at `from` and then the range's own, with totals for just

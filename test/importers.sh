@@ -45,6 +45,7 @@ fn main() {
   }
 
   tank.set(from, change) catch problem { Log.line("{problem}") }
+  _ = tank.correct_to_reading(from, change) catch problem { Log.line("{problem}") }
   _ = tank.remove(from) catch _ {}
   _ = (tank.floor(), tank.ceiling(), tank.size(), tank.final_outcome())
   _ = (tank.get(from), tank.changes())
