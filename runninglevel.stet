@@ -201,7 +201,6 @@ pub fn RunningLevel.correct_to_reading(edit self, position: Int, reading: Int) -
 
   claim steps() <= 2 * (old self).walk_steps() + (old self).edit_steps()
 
-  proof stays_shallow(@tree)
   change = @get(position) else fail BadPosition { position, size: @size() }
   if not @floor() <= reading <= @ceiling() { fail BadReading.outside_limits }
 
