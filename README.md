@@ -32,6 +32,7 @@ demo/main.stet is a longer example, which plans a day for a home battery, down t
 | `RunningLevel.new(floor, ceiling, start, changes = [])` | Fails with `BadLimits` unless `floor <= start <= ceiling`. |
 | `push(change)`, `insert(position, change)` | Adds a change at the end, or at a position. |
 | `set(position, change)` | Corrects a change. |
+| `correct_to_reading(position, reading)` | Corrects a change so that the level just after it is the reading, and returns the correction. |
 | `remove(position)` | Takes a change out, and returns it. |
 | `level_before(position)` | The level that a change is applied to. At `size()`, it's the final level. |
 | `outcome_at(position)` | The level after one change, and that change's own spill and shortfall. |
@@ -47,6 +48,26 @@ demo/main.stet is a longer example, which plans a day for a home battery, down t
 - A sequence holds up to 2⁴⁸ changes, as a List does. Adding one more is the one `panic` that `stet add` mentions. It would take two petabytes of memory to get there.
 - Because of that `panic`, code under `must not panic` can't call `push` or `insert`. It can make every other call (test/importers.sh).
 - Landing exactly on a limit is neither a spill nor a shortfall.
+
+## Correcting to a reading
+
+Entries are estimates. When someone reads the meter or dips the tank, `correct_to_reading(position, reading)` makes the record agree. It alters that entry's change by as little as it takes for the level just after it to be the reading, and returns the new change minus the old one.
+
+```stet
+// The levels are 3, 10, 4, 1, 5, 0, 3 and 0. Position 1 spills 2, and position 5 is 3 short.
+var tank = RunningLevel.new(floor: 0, ceiling: 10, start: 5, changes: [-2, 9, -6, -3, 4, -8, 3, -3])
+
+expect tank.correct_to_reading(1, 10) == 0  // The record was right, so its spill of 2 stays.
+expect tank.correct_to_reading(2, 6) == 2   // The -6 is now -4.
+expect tank.correct_to_reading(1, 7) == -5  // It didn't fill after all, so the 9 is now 4.
+expect tank.outcome_at(2).level == 3        // The reading of 6 wasn't remembered.
+```
+
+- An entry whose level is already the reading stays as it is, with any spill or shortfall. Otherwise it lands exactly on the reading, and has neither.
+- No entry is added or removed. The others keep their changes, and later levels follow on from the reading.
+- The reading isn't remembered, so a later edit before the entry can move its level again. If you have several readings, apply them from the earliest position to the latest.
+- The correction is negative if the reading was lower than the record. It's an i128, since two changes can be further apart than an Int holds.
+- A position with no entry fails with `BadPosition`, as in `set`. A reading that no change could meet fails with `BadReading`. That's `:outside_limits` if it's below the floor or above the ceiling, and `:change_too_large` if the new change wouldn't fit in an Int, which takes limits that are 2⁶³ or more apart. A refusal changes nothing.
 
 ## Planning ahead
 
@@ -83,7 +104,7 @@ expect tank.next_shortfall() is none
 
 The changes are kept in a balanced tree. Each node records what its changes do to an empty tank and to a full one, including how high the empty one gets and how low the full one does. Those two decide what they do to any level (core/summary.stet). `new` and `changes` take O(n) time, `final_outcome` and the first table's last row O(1), and the rest O(log n).
 
-With a million changes, bench/main.stet measured 0.4 to 1 µs for a level, a total or a search, 2 to 3 µs for a lowest level or an amount, 1 to 2 µs for an edit at a random position, and under 20 ms for `new`.
+With a million changes, bench/main.stet measured 0.4 to 1 µs for a level, a total or a search, 2 to 3 µs for a lowest level or an amount, 1 to 2 µs for an edit at a random position, and under 20 ms for `new`. `correct_to_reading` takes about as long as `level_before` and `set` together.
 
 ## What's proved
 
@@ -98,7 +119,8 @@ For any limits, changes and edits:
 - A safe draw adds no shortfall to its range, and nor does any smaller one, but one unit more would. It adds no spill either, and is no more than the tank holds. The same goes for a safe top-up, the other way round.
 - A needed top-up leaves as little shortfall as any extra entry there could, and any smaller one leaves more. It adds no spill. The same goes for a needed draw, the other way round.
 - Really inserting the extra entry gives the totals that those two rules speak of (proved.stet).
-- An edit changes just the entry that it names, and a refused edit changes nothing. A call is refused exactly when its limits, position or range are invalid, and the failure has the right reason, position and size.
+- Once an entry has been corrected to a reading, its level is that reading, and no smaller correction would have done. The correction that's returned is exactly how much its change was altered. An entry that already agreed is left as it is, and one that's altered has no spill or shortfall of its own.
+- An edit changes just the entry that it names, and a refused edit changes nothing. A call is refused exactly when its limits, position or range are invalid, or no change could meet its reading, and the failure has the right reason, position and size.
 - In a tree of n changes, no leaf is more than 2 log₂ n + 1 levels below the root, or holds more than 63 changes.
 - No call panics, whatever its arguments, while there are fewer than 2⁴⁸ changes (proved.stet). So no total overflows.
 - Every call ends, and no edit or query replays the history. A step replays one change or goes down one level of the tree, and with n changes, these are the most steps that one call can take:
@@ -112,13 +134,14 @@ For any limits, changes and edits:
 | `lowest`, `highest` | 10 log₂ n + 446 |
 | `push`, `insert`, `set` | 2 log₂ n + 255 |
 | `remove` | 4 log₂ n + 319 |
+| `correct_to_reading` | 6 log₂ n + 383 |
 | `changes`, `new` | n and 2n |
 
 ### Where the proofs stop
 
 - Steps are the calls of two functions (`steps` in core/tree.stet), and aren't a limit on time or memory. They leave out work that calls neither, such as moving changes within a leaf or copying a tree.
 - A call can still run out of memory. Each recursion has a proved limit on its depth, but your program has to leave it that much stack.
-- In your own code, `claim never panics` isn't proved across `level_before`, `outcome_at`, `outcome_between`, a search for a spill or a shortfall, `lowest`, `highest` or an amount, though it is in proved.stet. Use `must not panic` for those.
+- In your own code, `claim never panics` isn't proved across `level_before`, `outcome_at`, `outcome_between`, `correct_to_reading`, a search for a spill or a shortfall, `lowest`, `highest` or an amount, though it is in proved.stet. Use `must not panic` for those.
 
 ## What's only tested
 
