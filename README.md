@@ -116,14 +116,14 @@ For any limits, changes and edits:
 - A reported spill or shortfall is real, and is the earliest from where you asked. If none is reported, there is none from there on.
 - The same goes for a reported level below or above a mark.
 - A reported lowest or highest level is that of the entry at its position. No entry in the range goes further, and no earlier one ties. Only an empty range has none.
-- A safe draw adds no shortfall to its range, and nor does any smaller one, but one unit more would. It adds no spill either, and is no more than the tank holds. The same goes for a safe top-up, the other way round.
-- A needed top-up leaves as little shortfall as any extra entry there could, and any smaller one leaves more. It adds no spill. The same goes for a needed draw, the other way round.
-- Really inserting the extra entry gives the totals that those two rules speak of (proved.stet).
+- A safe draw adds no shortfall to its range, and nor does any smaller one, but one unit more would. It adds no spill either, and is no more than the tank holds. The same goes for a safe top-up, with spill and shortfall swapped, and it's no more than there's room for.
+- A needed top-up leaves its range with as little shortfall as any extra entry there could, and any smaller one leaves more. It adds no spill to the range. The same goes for a needed draw, with spill and shortfall swapped.
+- Those two rules hold when you really `insert` the draw or the top-up at the range's start (proved.stet).
 - Once an entry has been corrected to a reading, its level is that reading, and no smaller correction would have done. The correction that's returned is exactly how much its change was altered. An entry that already agreed is left as it is, and one that's altered has no spill or shortfall of its own.
 - An edit changes just the entry that it names, and a refused edit changes nothing. A call is refused exactly when its limits, position or range are invalid, or no change could meet its reading, and the failure has the right reason, position and size.
-- In a tree of n changes, no leaf is more than 2 log₂ n + 1 levels below the root, or holds more than 63 changes.
+- The tree that holds the changes stays balanced, whatever the order of your edits. With n changes, it's at most 2 log₂ n + 1 levels deep, and a leaf holds at most 63.
 - No call panics, whatever its arguments, while there are fewer than 2⁴⁸ changes (proved.stet). So no total overflows.
-- Every call ends, and no edit or query replays the history. A step replays one change or goes down one level of the tree, and with n changes, these are the most steps that one call can take:
+- Every call ends. No edit or query replays the history, as measured in steps, where a step replays one change or goes down one level of the tree. With n changes, these are the most steps that one call can take:
 
 | Call | Steps |
 |-|-|
@@ -139,9 +139,9 @@ For any limits, changes and edits:
 
 ### Where the proofs stop
 
-- Steps are the calls of two functions (`steps` in core/tree.stet), and aren't a limit on time or memory. They leave out work that calls neither, such as moving changes within a leaf or copying a tree.
+- Steps aren't a limit on time or memory (`steps` in core/tree.stet). They leave out other work, such as moving changes within a leaf. They also leave out copying a `RunningLevel`, which takes O(n) time.
 - A call can still run out of memory. Each recursion has a proved limit on its depth, but your program has to leave it that much stack.
-- In your own code, `claim never panics` isn't proved across `level_before`, `outcome_at`, `outcome_between`, `correct_to_reading`, a search for a spill or a shortfall, `lowest`, `highest` or an amount, though it is in proved.stet. Use `must not panic` for those.
+- To prove that your own code can't panic, use `must not panic`, which works with every call but `push` and `insert`. Your own `claim never panics` isn't proved across most calls. With `except ["deep recursion"]`, it's proved across `new`, `get`, `changes`, `next_below`, `next_above` and every edit but `correct_to_reading`. For `push` and `insert`, you also have to show that there's room.
 
 ## What's only tested
 
