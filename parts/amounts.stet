@@ -9,19 +9,18 @@ pub fn RunningLevel.safe_draw(self, from: Int, to: Int) -> i128 fails BadRange {
   claim if fails BadRange(problem) { problem == BadRange { from, to, size: @size() } }
   claim if succeeds {
     result >= 0 and every draw in 0..=result {
-      @with_extra(-draw, from, to).shortfall == @replayed(to).shortfall - @replayed(from).shortfall
+      @with_extra(-draw, from, to).shortfall == @shortfall_in(from, to)
     }
   }
 
   claim if succeeds {
-    @with_extra(-result - 1, from, to).shortfall
-      > @replayed(to).shortfall - @replayed(from).shortfall
+    @with_extra(-result - 1, from, to).shortfall > @shortfall_in(from, to)
   }
 
   // It never sells what isn't there, or makes the spill worse.
   claim if succeeds {
     result <= @replayed(from).level - @floor()
-      and @with_extra(-result, from, to).spill <= @replayed(to).spill - @replayed(from).spill
+      and @with_extra(-result, from, to).spill <= @spill_in(from, to)
   }
 
   claim steps() <= @walk_steps() + @range_steps()
@@ -34,20 +33,18 @@ pub fn RunningLevel.safe_top_up(self, from: Int, to: Int) -> i128 fails BadRange
   claim succeeds == (0 <= from <= to <= @size())
   claim if fails BadRange(problem) { problem == BadRange { from, to, size: @size() } }
   claim if succeeds {
-    result >= 0 and every top_up in 0..=result {
-      @with_extra(top_up, from, to).spill == @replayed(to).spill - @replayed(from).spill
-    }
+    result >= 0
+      and every top_up in 0..=result { @with_extra(top_up, from, to).spill == @spill_in(from, to) }
   }
 
   claim if succeeds {
-    @with_extra(result + 1, from, to).spill > @replayed(to).spill - @replayed(from).spill
+    @with_extra(result + 1, from, to).spill > @spill_in(from, to)
   }
 
   // It never buys what there's no room for, or makes the shortfall worse.
   claim if succeeds {
     result <= @ceiling() - @replayed(from).level
-      and @with_extra(result, from, to).shortfall
-        <= @replayed(to).shortfall - @replayed(from).shortfall
+      and @with_extra(result, from, to).shortfall <= @shortfall_in(from, to)
   }
 
   claim steps() <= @walk_steps() + @range_steps()
@@ -73,9 +70,7 @@ pub fn RunningLevel.needed_top_up(self, from: Int, to: Int) -> i128 fails BadRan
   }
 
   // Curing a shortfall never causes a spill.
-  claim if succeeds {
-    @with_extra(result, from, to).spill == @replayed(to).spill - @replayed(from).spill
-  }
+  claim if succeeds { @with_extra(result, from, to).spill == @spill_in(from, to) }
 
   claim steps() <= @walk_steps() + @range_steps()
 
@@ -101,7 +96,7 @@ pub fn RunningLevel.needed_draw(self, from: Int, to: Int) -> i128 fails BadRange
 
   // Curing a spill never causes a shortfall.
   claim if succeeds {
-    @with_extra(-result, from, to).shortfall == @replayed(to).shortfall - @replayed(from).shortfall
+    @with_extra(-result, from, to).shortfall == @shortfall_in(from, to)
   }
 
   claim steps() <= @walk_steps() + @range_steps()
@@ -109,6 +104,7 @@ pub fn RunningLevel.needed_draw(self, from: Int, to: Int) -> i128 fails BadRange
   max(-@spare(from, to).room, 0)
 }
 
+// What a range has to spare on each side. A surplus is a safe amount, and a lack is a needed one.
 fn RunningLevel.spare(self, from: Int, to: Int) -> Spare fails BadRange {
   claim succeeds == (0 <= from <= to <= @size())
   claim if fails BadRange(problem) { problem == BadRange { from, to, size: @size() } }

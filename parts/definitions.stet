@@ -17,13 +17,27 @@ pub spec fn RunningLevel.replayed(self, count: Int) -> Exact {
   replay(@limits, Exact { level: @start }, @history()[..count])
 }
 
-// Whether an outcome has the replay's level at `to`, and what its totals gained since `from`.
+// A range's own spill.
+spec fn RunningLevel.spill_in(self, from: Int, to: Int) -> Int {
+  require 0 <= from <= to <= @history().size
+
+  @replayed(to).spill - @replayed(from).spill
+}
+
+// A range's own shortfall.
+spec fn RunningLevel.shortfall_in(self, from: Int, to: Int) -> Int {
+  require 0 <= from <= to <= @history().size
+
+  @replayed(to).shortfall - @replayed(from).shortfall
+}
+
+// Whether an outcome has the replay's level at `to`, and the range's own totals.
 pub spec fn RunningLevel.is_outcome(self, outcome: Outcome, from: Int, to: Int) -> Bool {
   require 0 <= from <= to <= @history().size
 
   outcome.level == @replayed(to).level
-    and outcome.spill == @replayed(to).spill - @replayed(from).spill
-    and outcome.shortfall == @replayed(to).shortfall - @replayed(from).shortfall
+    and outcome.spill == @spill_in(from, to)
+    and outcome.shortfall == @shortfall_in(from, to)
 }
 
 // An entry's level, which is the level just after it, once clamped.
@@ -74,8 +88,8 @@ spec fn RunningLevel.is_predicted_by(self, spare: Spare, change: Int, from: Int,
   require 0 <= from <= to <= @history().size
 
   extra = @with_extra(change, from, to)
-  added_shortfall = extra.shortfall - (@replayed(to).shortfall - @replayed(from).shortfall)
-  added_spill = extra.spill - (@replayed(to).spill - @replayed(from).spill)
+  added_shortfall = extra.shortfall - @shortfall_in(from, to)
+  added_spill = extra.spill - @spill_in(from, to)
   added_shortfall == min(spare.stock, 0) - min(spare.stock + change, 0)
     and added_spill == min(spare.room, 0) - min(spare.room - change, 0)
 }
