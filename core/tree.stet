@@ -168,21 +168,21 @@ pub fn Tree.summarize(self, limits: Limits, from: Size, to: Size) -> Summary {
   }
 }
 
-// Finds the change that takes a running total past `mark`, given that one does.
-pub fn Tree.find_crossing(
+// The position of the change that takes a running total past `threshold`, given that one does.
+pub fn Tree.find_total_past(
   self,
   limits: Limits,
   before: Outcome,
   breach: Breach,
-  mark: i128,
+  threshold: i128,
 ) -> Size {
   proved require limits == @limits() and limits.floor <= before.level <= limits.ceiling
   proved require has_room(before, @size)
-  proved require breach.exact_total(exact(before)) <= mark
-  proved require breach.exact_total(replay(limits, exact(before), @changes())) > mark
+  proved require breach.exact_total(exact(before)) <= threshold
+  proved require breach.exact_total(replay(limits, exact(before), @changes())) > threshold
   claim result < @size
-  claim breach.exact_total(replay(limits, exact(before), @changes()[..result])) <= mark
-  claim breach.exact_total(replay(limits, exact(before), @changes()[..result + 1])) > mark
+  claim breach.exact_total(replay(limits, exact(before), @changes()[..result])) <= threshold
+  claim breach.exact_total(replay(limits, exact(before), @changes()[..result + 1])) > threshold
   claim steps() <= @height + leaf_capacity
   decreases @height
 
@@ -191,29 +191,32 @@ pub fn Tree.find_crossing(
       var outcome = before
       for position, change in changes {
         invariant exact(outcome) == replay(limits, exact(before), changes[..position])
-        invariant breach.exact_total(exact(outcome)) <= mark
+        invariant breach.exact_total(exact(outcome)) <= threshold
         invariant could_follow(before, outcome, position)
 
         outcome = limits.apply(outcome, change)
-        if breach.total(outcome) > mark { return position }
+        if breach.total(outcome) > threshold { return position }
       }
 
-      never  // The summary said that the mark is passed in this leaf.
+      never  // The summary said that it's in this leaf.
     }
     :branch(left, right) => {
       step_down(left, right, @height)
       middle = left.summary.apply(limits, before)
-      if breach.total(middle) > mark { return left.find_crossing(limits, before, breach, mark) }
+      if breach.total(middle) > threshold {
+        return left.find_total_past(limits, before, breach, threshold)
+      }
+
       proof replay_resumes(limits, exact(before), left.changes(), right.changes())
-      found = right.find_crossing(limits, middle, breach, mark)
+      found = right.find_total_past(limits, middle, breach, threshold)
       proof replay_resumes(limits, exact(before), left.changes(), right.changes()[..found])
       left.size + found
     }
   }
 }
 
-// Finds the fewest changes, and at least `from` of them, that leave the level past `mark`.
-pub fn Tree.count_until_past(
+// The position of the first change at or after `from` that leaves the level past `mark`, if any.
+pub fn Tree.find_level_past(
   self,
   limits: Limits,
   before: Outcome,
@@ -222,20 +225,22 @@ pub fn Tree.count_until_past(
   from: Size,
 ) -> Size? {
   proved require limits == @limits() and limits.floor <= before.level <= limits.ceiling
-  proved require from <= @size and has_room(before, @size)
+  proved require from < @size and has_room(before, @size)
   claim if result is some(found) {
-    from <= found <= @size
-      and side.is_past(replay(limits, exact(before), @changes()[..found]).level, mark)
+    from <= found < @size
+      and side.is_past(replay(limits, exact(before), @changes()[..found + 1]).level, mark)
   }
 
-  claim every count in from..(result else @size + 1) {
-    not side.is_past(replay(limits, exact(before), @changes()[..count]).level, mark)
+  claim every position in from..(result else @size) {
+    not side.is_past(replay(limits, exact(before), @changes()[..position + 1]).level, mark)
   }
 
-  // One walk goes down to `from`, and at most one more to the answer.
+  // A summary also counts levels that the search leaves out: the one that it starts from, and those
+  // before `from`. Those can lead one walk astray, and at most one more goes down to the answer.
   spec walk = @height + leaf_capacity
+  spec may_stray = from > 0 or side.is_past(before.level, mark)
 
-  claim steps() <= (if from > 0 { walk } else { 0 }) + (if result is none { 0 } else { walk })
+  claim steps() <= (if may_stray { walk } else { 0 }) + (if result is none { 0 } else { walk })
   decreases @height
 
   proof furthest_is_reached(limits, exact(before), @changes(), side)
@@ -243,27 +248,30 @@ pub fn Tree.count_until_past(
   match @shape {
     :leaf(changes) => {
       var outcome = limits.apply_each(before, changes[..from])
-      for count in from..changes.size {
-        invariant exact(outcome) == replay(limits, exact(before), changes[..count])
-        invariant could_follow(before, outcome, count)
-        invariant every earlier in from..count {
-          not side.is_past(replay(limits, exact(before), changes[..earlier]).level, mark)
+      for position in from..changes.size {
+        invariant exact(outcome) == replay(limits, exact(before), changes[..position])
+        invariant could_follow(before, outcome, position)
+        invariant every earlier in from..position {
+          not side.is_past(replay(limits, exact(before), changes[..earlier + 1]).level, mark)
         }
 
-        if side.is_past(outcome.level, mark) { return count }
-        outcome = limits.apply(outcome, changes[count])
+        outcome = limits.apply(outcome, changes[position])
+        if side.is_past(outcome.level, mark) { return position }
       }
 
-      if side.is_past(outcome.level, mark) { changes.size } else { none }
+      none
     }
     :branch(left, right) => {
       step_down(left, right, @height)
-      if from <= left.size
-          and left.count_until_past(limits, before, side, mark, from) is some(found) {
+      if from < left.size
+          and left.find_level_past(limits, before, side, mark, from) is some(found) {
         return found
       }
 
       middle = left.summary.apply(limits, before)
+
+      // A search that has been through the left child can't go astray again in the right one.
+      prove if from < left.size { not side.is_past(middle.level, mark) }
 
       // The right child's replay carries on from where the left one's ended.
       prove every count in left.size..=@size {
@@ -273,7 +281,7 @@ pub fn Tree.count_until_past(
         replay_resumes(limits, exact(before), left.changes(), right.changes()[..count - left.size])
       }
 
-      left.size + try right.count_until_past(limits, middle, side, mark, max(from - left.size, 0))
+      left.size + try right.find_level_past(limits, middle, side, mark, max(from - left.size, 0))
     }
   }
 }

@@ -19,7 +19,7 @@ pub fn RunningLevel.lowest(self, from: Int, to: Int) -> Extreme? fails BadRange 
 
   claim steps() <= 3 * @walk_steps() + @range_steps()
 
-  @extreme(:low, from, to)
+  @find_extreme(:low, from, to)
 }
 
 // The highest level of the entries in `from..to`, and the first to have it. An empty range has
@@ -37,11 +37,11 @@ pub fn RunningLevel.highest(self, from: Int, to: Int) -> Extreme? fails BadRange
 
   claim steps() <= 3 * @walk_steps() + @range_steps()
 
-  @extreme(:high, from, to)
+  @find_extreme(:high, from, to)
 }
 
 // Works out the level from the range's summary, and then searches for where it's first reached.
-fn RunningLevel.extreme(self, side: Side, from: Int, to: Int) -> Extreme? fails BadRange {
+fn RunningLevel.find_extreme(self, side: Side, from: Int, to: Int) -> Extreme? fails BadRange {
   claim succeeds == (0 <= from <= to <= @size())
   claim if fails BadRange(problem) { problem == BadRange { from, to, size: @size() } }
   claim if succeeds { (result is none) == (from == to) }
@@ -62,7 +62,11 @@ fn RunningLevel.extreme(self, side: Side, from: Int, to: Int) -> Extreme? fails 
   rest = @tree.summarize(@limits, from + 1, to)
   level = rest.furthest_from(@limits, @after_first(from + 1), side)
   proof furthest_is_an_entry(self, side, from, to)
+
+  // The search finds levels that are strictly past a mark, so the mark is one unit short of this
+  // level. No entry in the range goes further, so the first that's past the mark has just this
+  // level. The mark is an i128, since the level may be at either end of an Int.
   just_short = if side is :low { i128(level) + 1 } else { i128(level) - 1 }
-  position = @next_past(side, just_short, from) else never
-  Extreme { level, position }
+  found = @tree.find_level_past(@limits, Outcome { level: @start }, side, just_short, from)
+  Extreme { level, position: found else never }
 }

@@ -1,4 +1,6 @@
 // Finding the next spill or shortfall, or the next level that's past a mark.
+//
+// Each public search calls a `find_` helper, which checks the position and then searches the tree.
 
 part of runninglevel
 
@@ -16,7 +18,7 @@ pub fn RunningLevel.next_spill(self, from: Int = 0) -> Size? fails BadPosition {
 
   claim steps() <= 2 * @walk_steps()
 
-  @next(:spill, from)
+  @find_breach(:spill, from)
 }
 
 // The position of the first change at or after `from` that can't be met in full, if there is one.
@@ -33,7 +35,7 @@ pub fn RunningLevel.next_shortfall(self, from: Int = 0) -> Size? fails BadPositi
 
   claim steps() <= 2 * @walk_steps()
 
-  @next(:shortfall, from)
+  @find_breach(:shortfall, from)
 }
 
 // The position of the next spill or the next shortfall, whichever comes first.
@@ -50,7 +52,7 @@ pub fn RunningLevel.next_breach(self, from: Int = 0) -> Size? fails BadPosition 
 
   claim steps() <= 2 * @walk_steps()
 
-  @next(:either, from)
+  @find_breach(:either, from)
 }
 
 // The first position at or after `from` whose level is strictly below the mark, if there is one.
@@ -67,8 +69,7 @@ pub fn RunningLevel.next_below(self, mark: Int, from: Int = 0) -> Size? fails Ba
 
   claim steps() <= 2 * @walk_steps()
 
-  if not 0 <= from <= @size() { fail BadPosition { position: from, size: @size() } }
-  @next_past(:low, mark, from)
+  @find_past_mark(:low, mark, from)
 }
 
 // The first position at or after `from` whose level is strictly above the mark, if there is one.
@@ -85,12 +86,11 @@ pub fn RunningLevel.next_above(self, mark: Int, from: Int = 0) -> Size? fails Ba
 
   claim steps() <= 2 * @walk_steps()
 
-  if not 0 <= from <= @size() { fail BadPosition { position: from, size: @size() } }
-  @next_past(:high, mark, from)
+  @find_past_mark(:high, mark, from)
 }
 
 // Totals never fall, so the next breach is where its total first exceeds what it was at `from`.
-fn RunningLevel.next(self, breach: Breach, from: Int) -> Size? fails BadPosition {
+fn RunningLevel.find_breach(self, breach: Breach, from: Int) -> Size? fails BadPosition {
   claim succeeds == (0 <= from <= @size())
   claim if fails BadPosition(problem) { problem == BadPosition { position: from, size: @size() } }
   claim if succeeds {
@@ -105,15 +105,11 @@ fn RunningLevel.next(self, breach: Breach, from: Int) -> Size? fails BadPosition
 
   proof stays_shallow(@tree)
   if not 0 <= from <= @size() { fail BadPosition { position: from, size: @size() } }
-  mark = breach.total(@after_first(from))
-  if breach.total(@final_outcome()) == mark {
-    proof total_rises_at_breaches(self, breach, from, @size())
-    return none
-  }
-
+  total_so_far = breach.total(@after_first(from))
   proof total_rises_at_breaches(self, breach, from, @size())
+  if breach.total(@final_outcome()) == total_so_far { return none }
 
-  found = @tree.find_crossing(@limits, Outcome { level: @start }, breach, mark)
+  found = @tree.find_total_past(@limits, Outcome { level: @start }, breach, total_so_far)
   proof {
     if found < from { total_rises_at_breaches(self, breach, found + 1, from) }
     total_rises_at_breaches(self, breach, from, found)
@@ -122,18 +118,21 @@ fn RunningLevel.next(self, breach: Breach, from: Int) -> Size? fails BadPosition
   found
 }
 
-fn RunningLevel.next_past(self, side: Side, mark: i128, from: Size) -> Size? {
-  claim every i in from..(result else @size()) { not side.is_past(@level_of(i), mark) }
-  claim if result is some(found) {
+fn RunningLevel.find_past_mark(self, side: Side, mark: Int, from: Int) -> Size? fails BadPosition {
+  claim succeeds == (0 <= from <= @size())
+  claim if fails BadPosition(problem) { problem == BadPosition { position: from, size: @size() } }
+  claim if succeeds {
+    every i in from..(result else @size()) { not side.is_past(@level_of(i), mark) }
+  }
+
+  claim if succeeds and result is some(found) {
     from <= found < @size() and side.is_past(@level_of(found), mark)
   }
 
   claim steps() <= 2 * @walk_steps()
 
   proof stays_shallow(@tree)
-  if from >= @size() { return none }
-
-  // An entry's level is the one after it, so its position is one less than the count.
-  count = try @tree.count_until_past(@limits, Outcome { level: @start }, side, mark, from + 1)
-  count - 1
+  if not 0 <= from <= @size() { fail BadPosition { position: from, size: @size() } }
+  if from == @size() { return none }
+  @tree.find_level_past(@limits, Outcome { level: @start }, side, mark, from)
 }
