@@ -30,11 +30,7 @@ pub fn Tree.make_edit(edit self, limits: Limits, position: Size, action: Edit) {
   decreases @height
 
   match edit @shape {
-    :leaf(changes) => match action {
-      :insert(change) => changes.insert(position, change)
-      :set(change) => changes[position] = change
-      :remove => _ = changes.remove(position)
-    }
+    :leaf(changes) => action.apply_to(edit changes, position)
     :branch(left, right) => {
       step_down(left, right, @height)
       if position < left.size {
@@ -43,17 +39,9 @@ pub fn Tree.make_edit(edit self, limits: Limits, position: Size, action: Edit) {
         right.make_edit(limits, position - left.size, action)
       }
 
-      // Two leaves that fit in one are joined, so that removals give memory back.
-      if @height == 1 and left.size + right.size <= leaf_capacity {
-        var joined = List<Int>()
-        left.append_to(edit joined)
-        right.append_to(edit joined)
-        self = leaf(limits, joined)
-        return
-      }
-
-      // Most nodes keep their children, and updating those in place saves allocating them again.
-      if left.size > 0 and right.size > 0 and (left.height - right.height).abs() <= 1 {
+      // Most nodes keep their children, and updating those in place is much quicker than making
+      // them again. A method can't do it, since `self` can't be passed on until it's sound.
+      if keeps_children(left, right, @height) {
         proof pair_is_short(left, right)
         @size = left.size + right.size
         @height = max(left.height, right.height) + 1
@@ -63,11 +51,35 @@ pub fn Tree.make_edit(edit self, limits: Limits, position: Size, action: Edit) {
     }
   }
 
-  self = mended(limits, replace(edit @shape, :leaf([])))
+  self = mended(limits, replace(edit @shape, :leaf([])), @height)
+}
+
+fn Edit.apply_to(self, edit changes: List<Int>, position: Size) {
+  proved require @fits(position, changes.size)
+
+  match self {
+    :insert(change) => changes.insert(position, change)
+    :set(change) => changes[position] = change
+    :remove => _ = changes.remove(position)
+  }
+}
+
+// Whether a branch's children can stay as they are, once one of them has been edited.
+fn keeps_children(left: Tree, right: Tree, old_height: Height) -> Bool {
+  not should_join(left, right, old_height)
+    and left.size > 0
+    and right.size > 0
+    and (left.height - right.height).abs() <= 1
+}
+
+// Two leaves that fit in one are joined, so that removals give memory back. They have to have been
+// leaves before the edit too, or their parent would lose two levels at once.
+fn should_join(left: Tree, right: Tree, old_height: Height) -> Bool {
+  old_height == 1 and left.size + right.size <= leaf_capacity
 }
 
 // Makes a sound tree of a shape that's one edit away from being sound.
-fn mended(limits: Limits, take shape: Shape) -> Tree {
+fn mended(limits: Limits, take shape: Shape, old_height: Height) -> Tree {
   proved require match shape {
     :leaf(changes) => changes.size <= leaf_capacity + 1
     :branch(left, right) => left.limits() == limits
@@ -78,13 +90,9 @@ fn mended(limits: Limits, take shape: Shape) -> Tree {
 
   claim result.limits() == limits
   claim match shape {
-    :leaf(changes) => result.changes() == changes and result.height <= 1
+    :leaf(changes) => result.changes() == changes and result.height <= 1 and steps() <= 128
     :branch(left, right) => result.changes() == left.changes() + right.changes()
-      and 0 <= result.height - max(left.height, right.height) <= 1
-      and (not can_pair(left, right) or result.height > max(left.height, right.height))
   }
-
-  claim steps() <= if shape is :leaf(_) { 128 } else { 0 }
 
   match take shape {
     :leaf(changes) => if changes.size <= leaf_capacity {
@@ -92,14 +100,39 @@ fn mended(limits: Limits, take shape: Shape) -> Tree {
     } else {
       Tree.of(limits, changes)
     }
-    :branch(left, right) => {
-      if left.size == 0 { return right }
-      if right.size == 0 { return left }
-      if left.height > right.height + 1 { return rotated_right(limits, left, right) }
-      if right.height > left.height + 1 { return rotated_left(limits, left, right) }
-      branch(limits, left, right)
+    :branch(left, right) => if should_join(left, right, old_height) {
+      joined(limits, left, right)
+    } else {
+      rebalanced(limits, left, right)
     }
   }
+}
+
+fn joined(limits: Limits, left: Tree, right: Tree) -> Tree {
+  proved require left.size + right.size <= leaf_capacity
+  claim result.limits() == limits and result.changes() == left.changes() + right.changes()
+  claim result.height == 0
+
+  var changes = List<Int>()
+  left.append_to(edit changes)
+  right.append_to(edit changes)
+  leaf(limits, changes)
+}
+
+// Pairs two trees, of which one may be empty, or a level too tall for the other.
+fn rebalanced(limits: Limits, take left: Tree, take right: Tree) -> Tree {
+  proved require left.limits() == limits and right.limits() == limits
+  proved require -2 <= left.height - right.height <= 2 and left.size + right.size <= max_size
+  claim result.limits() == limits and result.changes() == left.changes() + right.changes()
+  claim 0 <= result.height - max(left.height, right.height) <= 1
+  claim not can_pair(left, right) or result.height > max(left.height, right.height)
+  claim steps() == 0
+
+  if left.size == 0 { return right }
+  if right.size == 0 { return left }
+  if left.height > right.height + 1 { return rotated_right(limits, left, right) }
+  if right.height > left.height + 1 { return rotated_left(limits, left, right) }
+  branch(limits, left, right)
 }
 
 fn rotated_right(limits: Limits, take left: Tree, take right: Tree) -> Tree {
