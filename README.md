@@ -139,7 +139,7 @@ For any limits, changes and edits:
 
 ### Where the proofs stop
 
-- Steps aren't a limit on time or memory (`steps` in core/tree.stet). They leave out other work, such as moving changes within a leaf. They also leave out copying a `RunningLevel`, which takes O(n) time.
+- Steps aren't a limit on time or memory (core/tree/steps.stet). They leave out other work, such as moving changes within a leaf. They also leave out copying a `RunningLevel`, which takes O(n) time.
 - A call can still run out of memory. Each recursion has a proved limit on its depth, but your program has to leave it that much stack.
 - To prove that your own code can't panic, use `must not panic`, which works with every call but `push` and `insert`. Your own `claim never panics` isn't proved across most calls. With `except ["deep recursion"]`, it's proved across `new`, `get`, `changes`, `next_below`, `next_above` and every edit but `correct_to_reading`. For `push` and `insert`, you also have to show that there's room.
 

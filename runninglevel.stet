@@ -14,7 +14,10 @@ import ./core/clamping {
   replay_resumes,
 }
 import ./core/summary { Spare, extremes_decide_extra }
-import ./core/tree { Tree, log2, stays_shallow, steps }
+import ./core/tree {
+  Tree, depth_limit, leaf_edit_steps, leaf_replay_steps, leaf_summary_steps, log2, stays_shallow,
+  steps,
+}
 
 part parts/failures, parts/edits, parts/totals, parts/searches, parts/extremes, parts/amounts
 part parts/definitions, parts/lemmas

@@ -12,7 +12,7 @@ import ./clamping {
 }
 import ./summary { Summary }
 
-part tree/walking, tree/editing, tree/balance
+part tree/walking, tree/editing, tree/balance, tree/steps
 
 // Longer leaves save memory, and shorter ones are quicker to replay. A leaf holds one more than
 // this just before it splits, which still fits a list with room for 64.
@@ -42,9 +42,6 @@ pub type Tree {
 
 pub spec fn Tree.changes(self) -> [Int] { @summary.changes }
 pub spec fn Tree.limits(self) -> Limits { @summary.limits }
-
-// The work that a call has done: the changes that it replayed, and the levels that it went down.
-pub spec fn steps() -> Int { Limits.apply.calls.size + step_down.calls.size }
 
 // What keeps the tree shallow.
 spec fn can_pair(left: Tree, right: Tree) -> Bool {
@@ -85,10 +82,4 @@ fn branch(limits: Limits, take left: Tree, take right: Tree) -> Tree {
     summary: left.summary.then(limits, right.summary),
     shape: :branch(left, right),
   }
-}
-
-// Each walk calls this before it goes down a level, for two proofs. `steps` counts its calls. And
-// the limit on a recursion's depth needs its `require`, which Tree's claims show always passes.
-inline fn step_down(left: Tree, right: Tree, height: Height) {
-  require left.height < height and right.height < height
 }

@@ -94,12 +94,26 @@ spec fn RunningLevel.is_predicted_by(self, spare: Spare, change: Int, from: Int,
     and added_spill == min(spare.room, 0) - min(spare.room - change, 0)
 }
 
-// The most steps that it takes to go down the tree and through one leaf. A step replays one change,
-// or goes down one level.
-pub spec fn RunningLevel.walk_steps(self) -> Int { 2 * log2(@history().size) + 64 }
+// The limits on a call's work, where a step replays one change or goes down one level of the tree.
+// Each also claims its value as a plain number, so that a larger leaf can't loosen it unnoticed.
 
-// The same for an edit, which may also split a leaf or join two.
-pub spec fn RunningLevel.edit_steps(self) -> Int { 2 * log2(@history().size) + 255 }
+// Going down the tree, and replaying the leaf there.
+pub spec fn RunningLevel.walk_steps(self) -> Int {
+  claim result == 2 * log2(@history().size) + 64
 
-// The same for summarizing a range, which goes down to both its ends, and replays each leaf twice.
-pub spec fn RunningLevel.range_steps(self) -> Int { 4 * log2(@history().size) + 254 }
+  depth_limit(@history().size) + leaf_replay_steps
+}
+
+// Going down the tree, and editing the leaf there.
+pub spec fn RunningLevel.edit_steps(self) -> Int {
+  claim result == 2 * log2(@history().size) + 255
+
+  depth_limit(@history().size) + leaf_edit_steps
+}
+
+// Going down to each end of a range, and summarizing the part of its leaf that's in the range.
+pub spec fn RunningLevel.range_steps(self) -> Int {
+  claim result == 4 * log2(@history().size) + 254
+
+  2 * (depth_limit(@history().size) + leaf_summary_steps)
+}

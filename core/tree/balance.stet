@@ -31,9 +31,12 @@ pub spec fn log2(size: Int) -> Int {
   if size <= 1 { 0 } else { log2(size / 2) + 1 }
 }
 
-// Whatever edits led to it, a tree of n changes is at most 2 log2(n) + 1 deep.
+// The deepest that a tree of this size can be, since its size at least doubles every two levels.
+pub spec fn depth_limit(size: Int) -> Int { 2 * log2(size) + 1 }
+
+// Whatever edits led to it, a tree is within that limit.
 pub proof fn stays_shallow(tree: Tree) {
-  claim tree.depth() == tree.height and tree.depth() <= 2 * log2(tree.size) + 1
+  claim tree.depth() == tree.height and tree.depth() <= depth_limit(tree.size)
 
   doubles_every_two_levels(tree)
   if tree.depth() / 2 > log2(tree.size) {

@@ -26,7 +26,7 @@ pub fn Tree.make_edit(edit self, limits: Limits, position: Size, action: Edit) {
   claim -1 <= @height - old @height <= 1
 
   // Splitting a leaf or joining two is most of the work, and neither happens higher up.
-  claim steps() <= if old @height == 0 { 128 } else { 254 + old @height }
+  claim steps() <= if old @height == 0 { leaf_split_steps } else { leaf_edit_steps + old @height }
   decreases @height
 
   match edit @shape {
@@ -90,7 +90,8 @@ fn mended(limits: Limits, take shape: Shape, old_height: Height) -> Tree {
 
   claim result.limits() == limits
   claim match shape {
-    :leaf(changes) => result.changes() == changes and result.height <= 1 and steps() <= 128
+    :leaf(changes) =>
+      result.changes() == changes and result.height <= 1 and steps() <= leaf_split_steps
     :branch(left, right) => result.changes() == left.changes() + right.changes()
   }
 

@@ -39,7 +39,7 @@ pub fn Tree.apply_first(self, limits: Limits, before: Outcome, count: Size) -> O
   proved require count <= @size and has_room(before, @size)
   claim exact(result) == replay(limits, exact(before), @changes()[..count])
   claim could_follow(before, result, count)
-  claim steps() <= @height + leaf_capacity
+  claim steps() <= @height + leaf_replay_steps
   decreases @height
 
   match @shape {
@@ -60,7 +60,7 @@ pub fn Tree.summarize(self, limits: Limits, from: Size, to: Size) -> Summary {
   claim result.limits == limits and result.changes == @changes()[from..to]
 
   // Only an end of the range that cuts through this tree takes any steps.
-  spec cut_steps = @height + 2 * leaf_capacity
+  spec cut_steps = @height + leaf_summary_steps
 
   claim steps() <= (if from > 0 { cut_steps } else { 0 }) + (if to < @size { cut_steps } else { 0 })
   decreases @height
@@ -96,7 +96,7 @@ pub fn Tree.find_total_past(
   claim result < @size
   claim breach.exact_total(replay(limits, exact(before), @changes()[..result])) <= threshold
   claim breach.exact_total(replay(limits, exact(before), @changes()[..result + 1])) > threshold
-  claim steps() <= @height + leaf_capacity
+  claim steps() <= @height + leaf_replay_steps
   decreases @height
 
   match @shape {
@@ -150,7 +150,7 @@ pub fn Tree.find_level_past(
 
   // A summary also counts levels that the search leaves out: the one that it starts from, and those
   // before `from`. Those can lead one walk astray, and at most one more goes down to the answer.
-  spec walk = @height + leaf_capacity
+  spec walk = @height + leaf_replay_steps
   spec may_stray = from > 0 or side.is_past(before.level, mark)
 
   claim steps() <= (if may_stray { walk } else { 0 }) + (if result is none { 0 } else { walk })
