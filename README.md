@@ -118,11 +118,11 @@ For any limits, changes and edits:
 - A reported lowest or highest level is that of the entry at its position. No entry in the range goes further, and no earlier one ties. Only an empty range has none.
 - A safe draw adds no shortfall to its range, and nor does any smaller one, but one unit more would. It adds no spill either, and is no more than the tank holds. The same goes for a safe top-up, with spill and shortfall swapped, and it's no more than there's room for.
 - A needed top-up leaves its range with as little shortfall as any extra entry there could, and any smaller one leaves more. It adds no spill to the range. The same goes for a needed draw, with spill and shortfall swapped.
-- Those two rules hold when you really `insert` the draw or the top-up at the range's start (proved.stet).
+- Those two rules hold when you really `insert` the draw or the top-up at the range's start (laws/extra_entry.stet).
 - Once an entry has been corrected to a reading, its level is that reading, and no smaller correction would have done. The correction that's returned is exactly how much its change was altered. An entry that already agreed is left as it is, and one that's altered has no spill or shortfall of its own.
 - An edit changes just the entry that it names, and a refused edit changes nothing. A call is refused exactly when its limits, position or range are invalid, or no change could meet its reading, and the failure has the right reason, position and size.
 - The tree that holds the changes stays balanced, whatever the order of your edits. With n changes, it's at most 2 log₂ n + 1 levels deep, and a leaf holds at most 63.
-- No call panics, whatever its arguments, while there are fewer than 2⁴⁸ changes (proved.stet). So no total overflows.
+- No call panics, whatever its arguments, while there are fewer than 2⁴⁸ changes (laws/no_panics.stet). So no total overflows.
 - Every call ends. No edit or query replays the history, as measured in steps, where a step replays one change or goes down one level of the tree. With n changes, these are the most steps that one call can take:
 
 | Call | Steps |

@@ -6,7 +6,7 @@
 
 pub module
 
-// The one panic is in `check_room`. proved.stet shows that a call can't reach any other.
+// The one panic is in `check_room`. laws/no_panics.stet shows that a call can reach no other.
 must only panic explicitly
 
 import ./core/clamping {
