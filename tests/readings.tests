@@ -1,12 +1,6 @@
 import runninglevel { BadPosition, BadReading, Outcome, RunningLevel }
 import ./model { Model, correct_both }
-
-const recorded: List<Int> = [-2, 9, -6, -3, 4, -8, 3, -3]
-
-// Its levels are 3, 10, 4, 1, 5, 0, 3 and 0. Position 1 spills 2, and position 5 is 3 short.
-fn sample() -> RunningLevel {
-  RunningLevel.new(floor: 0, ceiling: 10, start: 5, changes: recorded)
-}
+import ./samples { recorded, sample }
 
 fn levels(tank: RunningLevel) -> List<Int> {
   var found = List<Int>()
@@ -103,15 +97,6 @@ test "a reading is refused if no one change can reach it" {
   expect full.correct_to_reading(0, -2) fails BadReading.change_too_large
   expect full.changes() == [1]
   expect full.correct_to_reading(0, -1) == i128(least) - 1 and full.changes() == [least]
-}
-
-test "a refusal says what was wrong with the position or the reading" {
-  var tank = sample(), said = List<Text>()
-  _ = tank.correct_to_reading(8, 5) catch problem { said.push("{problem}") }
-  _ = tank.correct_to_reading(2, 11) catch problem { said.push("{problem}") }
-  expect said == ["position 8 is out of range for 8 changes", "the reading is outside the limits"]
-  expect "{BadReading.change_too_large}"
-    == "the reading needs a change that's too large for one entry"
 }
 
 // Tries each value as the start, as the one change and as the reading.
