@@ -62,42 +62,60 @@ pub fn Model.build(self) -> RunningLevel { RunningLevel.new(@floor, @ceiling, @s
 
 // Asks every question at every position, and about a few ranges from each.
 pub fn expect_same(real: RunningLevel, model: Model) {
-  expect (real.floor(), real.ceiling(), real.start) == (model.floor, model.ceiling, model.start)
-  expect real.size() == model.changes.size and real.changes() == model.changes
-
   outcomes = model.outcomes()
   levels = [model.start] + outcomes.map(outcome => outcome.level)
-  for position, outcome in outcomes {
-    expect real.get(position) == model.changes[position]
-    expect real.outcome_at(position) == outcome
-  }
-
+  expect_contents(real, model)
+  expect_levels(real, outcomes, levels)
   for from, level in levels {
-    expect real.level_before(from) == level
-    expect real.next_spill(from) == next(outcomes, from, outcome => outcome.spill > 0)
-    expect real.next_shortfall(from) == next(outcomes, from, outcome => outcome.shortfall > 0)
-    expect real.next_breach(from)
-      == next(outcomes, from, outcome => outcome.spill > 0 or outcome.shortfall > 0)
+    expect_breaches(real, outcomes, from)
     for mark in [level, levels[(from + 40) % levels.size], model.floor, model.ceiling] {
-      expect real.next_below(mark, from) == next(outcomes, from, outcome => outcome.level < mark)
-      expect real.next_above(mark, from) == next(outcomes, from, outcome => outcome.level > mark)
+      expect_past_mark(real, outcomes, mark, from)
     }
 
     for length in [0, 2, 70, 300] {
       to = min(from + length, outcomes.size)
-      expect real.outcome_between(from, to) == total(levels[to], outcomes[from..to])
-      reached = levels[from + 1..to + 1]
-      expect real.lowest(from, to) == earliest(outcomes, from, reached.min())
-      expect real.highest(from, to) == earliest(outcomes, from, reached.max())
-      expect_amounts(real, from, to, Model {
-        ..model,
-        start: level,
-        changes: model.changes[from..to],
-      })
+      range = Model { ..model, start: level, changes: model.changes[from..to] }
+      expect_totals(real, outcomes, levels, from, to)
+      expect_extremes(real, outcomes, from, to)
+      expect_amounts(real, from, to, range)
     }
   }
+}
+
+fn expect_contents(real: RunningLevel, model: Model) {
+  expect (real.floor(), real.ceiling(), real.start) == (model.floor, model.ceiling, model.start)
+  expect real.size() == model.changes.size and real.changes() == model.changes
+  for position, change in model.changes { expect real.get(position) == change }
+}
+
+// `levels` has the level before each change, and then the final one.
+fn expect_levels(real: RunningLevel, outcomes: [Outcome], levels: [Int]) {
+  for position, outcome in outcomes { expect real.outcome_at(position) == outcome }
+  for position, level in levels { expect real.level_before(position) == level }
 
   expect real.final_outcome() == total(levels[outcomes.size], outcomes)
+}
+
+fn expect_breaches(real: RunningLevel, outcomes: [Outcome], from: Size) {
+  expect real.next_spill(from) == next(outcomes, from, outcome => outcome.spill > 0)
+  expect real.next_shortfall(from) == next(outcomes, from, outcome => outcome.shortfall > 0)
+  expect real.next_breach(from)
+    == next(outcomes, from, outcome => outcome.spill > 0 or outcome.shortfall > 0)
+}
+
+fn expect_past_mark(real: RunningLevel, outcomes: [Outcome], mark: Int, from: Size) {
+  expect real.next_below(mark, from) == next(outcomes, from, outcome => outcome.level < mark)
+  expect real.next_above(mark, from) == next(outcomes, from, outcome => outcome.level > mark)
+}
+
+fn expect_totals(real: RunningLevel, outcomes: [Outcome], levels: [Int], from: Size, to: Size) {
+  expect real.outcome_between(from, to) == total(levels[to], outcomes[from..to])
+}
+
+fn expect_extremes(real: RunningLevel, outcomes: [Outcome], from: Size, to: Size) {
+  reached = outcomes[from..to].map(outcome => outcome.level)
+  expect real.lowest(from, to) == earliest(outcomes, from, reached.min())
+  expect real.highest(from, to) == earliest(outcomes, from, reached.max())
 }
 
 // Tries each amount, and one unit more or less. `range` is just the changes in `from..to`.
