@@ -42,6 +42,22 @@ test "the limits can get in the way of an amount" {
   expect amounts(RunningLevel.new(3, 3, start: 3, changes: [2, -2]), 0, 2) == [0, 0, 0, 0]
 }
 
+test "nothing is needed where nothing would help" {
+  from = each(0, 1)
+  short = RunningLevel.new(floor: 0, ceiling: 10, start: 5, changes: [5, -15])
+  expect short.outcome_at(1).shortfall == 5 and short.needed_top_up(from, 2) == 0
+
+  spilling = RunningLevel.new(floor: 0, ceiling: 10, start: 5, changes: [-5, 15])
+  expect spilling.outcome_at(1).spill == 5 and spilling.needed_draw(from, 2) == 0
+}
+
+test "a safe draw counts only its range" {
+  var tank = RunningLevel.new(floor: 0, ceiling: 10, start: 5, changes: [0, -5])
+  expect tank.safe_draw(0, 1) == 5 and tank.safe_draw(0, 2) == 0
+  tank.insert(0, -5)
+  expect tank.next_shortfall() == 2 and tank.final_outcome().shortfall == 5
+}
+
 test "an amount is exact when it's too large for one entry" {
   (least, most) = (Int.min_value(), Int.max_value())
   all: i128 = 18_446_744_073_709_551_615

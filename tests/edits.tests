@@ -17,6 +17,16 @@ test "an edit to the past changes what came after it" {
   expect tank.final_outcome() == Outcome { level: 1, spill: 1 }
 }
 
+test "removing an old entry alters the later levels, and a new sequence keeps them" {
+  var tank = RunningLevel.new(floor: 0, ceiling: 10, start: 5, changes: [5, -8])
+  expect tank.final_outcome() == Outcome { level: 2 } and tank.level_before(1) == 10
+  expect tank.remove(0) == 5
+  expect tank.final_outcome() == Outcome { level: 0, shortfall: 3 }
+
+  trimmed = RunningLevel.new(floor: 0, ceiling: 10, start: 10, changes: [-8])
+  expect trimmed.final_outcome() == Outcome { level: 2 }
+}
+
 test "a refused edit changes nothing" {
   model = Model { floor: 0, ceiling: 10, start: 5, changes: [1, 2] }
   var tank = model.build()

@@ -57,6 +57,28 @@ test "a reading isn't remembered" {
   expect tank.get(2) == -4 and tank.outcome_at(2).level == 4
 }
 
+test "a reading is taken back by setting the old change, and not by another reading" {
+  var tank = RunningLevel.new(floor: 0, ceiling: 10, start: 5, changes: [9])
+  expect tank.outcome_at(0).spill == 4
+  expect tank.correct_to_reading(0, 7) == -7
+  expect tank.correct_to_reading(0, 10) == 3
+  expect tank.changes() == [5] and tank.outcome_at(0).spill == 0
+  tank.set(0, 9)
+  expect tank.outcome_at(0).spill == 4
+}
+
+test "the order of readings matters" {
+  var latest_first = RunningLevel.new(floor: 0, ceiling: 10, start: 5, changes: [0, 0])
+  expect latest_first.correct_to_reading(1, 8) == 3
+  expect latest_first.correct_to_reading(0, 2) == -3
+  expect latest_first.changes() == [-3, 3] and latest_first.final_outcome().level == 5
+
+  var earliest_first = RunningLevel.new(floor: 0, ceiling: 10, start: 5, changes: [0, 0])
+  expect earliest_first.correct_to_reading(0, 2) == -3
+  expect earliest_first.correct_to_reading(1, 8) == 6
+  expect earliest_first.changes() == [-3, 6] and earliest_first.final_outcome().level == 8
+}
+
 test "a reading can be below zero" {
   var tank = RunningLevel.new(floor: -5, ceiling: 5, start: 0, changes: [4, -12])
   expect tank.correct_to_reading(1, -2) == 6
@@ -97,6 +119,14 @@ test "a reading is refused if no one change can reach it" {
   expect full.correct_to_reading(0, -2) fails BadReading.change_too_large
   expect full.changes() == [1]
   expect full.correct_to_reading(0, -1) == i128(least) - 1 and full.changes() == [least]
+}
+
+test "the last reading that fits needs the largest change" {
+  most = Int.max_value()
+  var tank = RunningLevel.new(floor: -1, ceiling: most, start: -1, changes: [0])
+  expect tank.correct_to_reading(0, most) fails BadReading.change_too_large
+  expect tank.changes() == [0]
+  expect tank.correct_to_reading(0, most - 1) == most and tank.changes() == [most]
 }
 
 // Tries each value as the start, as the one change and as the reading.

@@ -10,6 +10,13 @@ test "a tank answers at any position and over any range" {
   expect tank.final_outcome() == Outcome { level: 3, spill: 3, shortfall: 3 }
 }
 
+test "the totals of adjacent ranges add up" {
+  tank = RunningLevel.new(floor: 0, ceiling: 10, start: 5, changes: [8, -4, 7, -13, 2, -6])
+  expect tank.outcome_between(0, 2) == Outcome { level: 6, spill: 3 }
+  expect tank.outcome_between(2, 6) == Outcome { level: 0, spill: 3, shortfall: 7 }
+  expect tank.outcome_between(0, 6) == Outcome { level: 0, spill: 6, shortfall: 7 }
+}
+
 test "with no changes, the level is where it started" {
   tank = RunningLevel.new(floor: -5, ceiling: 5, start: -2)
   expect tank.final_outcome() == Outcome { level: -2 } and tank.level_before(0) == -2
