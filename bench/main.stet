@@ -1,5 +1,5 @@
-// Times each call at random positions. The one argument is the number of changes, which is a
-// million if it's left out.
+// Times `new`, the five edits and six of the questions, at random positions where they take one.
+// The one argument is the number of changes, which is a million if it's left out.
 
 import random
 import runninglevel { RunningLevel }

@@ -43,7 +43,8 @@ fn print_outlook(battery: RunningLevel) {
   }
 }
 
-// Sells what would spill, and buys what would be short, each just in time.
+// Sells once, just before the first spill, and buys once, just before the first shortfall. That's
+// enough for this forecast, but another could still spill or run short.
 fn trade(edit battery: RunningLevel) {
   end = battery.size()
   (draw, top_up) = (battery.safe_draw(0, end), battery.safe_top_up(0, end))
