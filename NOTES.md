@@ -15,5 +15,3 @@
 - A range begins at the level that the history had reached, so the totals of two adjacent ranges add up to the total of both.
 - If a position and its reading are both bad, the refusal is about the position.
 - A change of 0 is an entry like any other, and keeps its position.
-- The limits and the starting level are fixed once a sequence is made. To try others, make a new one from `changes()`.
-- Editing a copy leaves the original alone.
