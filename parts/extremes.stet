@@ -54,7 +54,6 @@ fn RunningLevel.find_extreme(self, side: Side, from: Int, to: Int) -> Extreme? f
 
   claim steps() <= 3 * @walk_steps() + @range_steps()
 
-  proof stays_shallow(@tree)
   if not 0 <= from <= to <= @size() { fail BadRange { from, to, size: @size() } }
   if from == to { return none }
 

@@ -103,7 +103,6 @@ fn RunningLevel.find_breach(self, breach: Breach, from: Int) -> Size? fails BadP
 
   claim steps() <= 2 * @walk_steps()
 
-  proof stays_shallow(@tree)
   if not 0 <= from <= @size() { fail BadPosition { position: from, size: @size() } }
   total_so_far = breach.total(@after_first(from))
   proof total_rises_at_breaches(self, breach, from, @size())

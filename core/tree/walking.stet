@@ -190,8 +190,6 @@ pub fn Tree.find_level_past(
       prove every count in left.size..=@size {
         replay(limits, exact(before), @changes()[..count])
           == replay(limits, exact(middle), right.changes()[..count - left.size])
-      } by {
-        replay_resumes(limits, exact(before), left.changes(), right.changes()[..count - left.size])
       }
 
       left.size + try right.find_level_past(limits, middle, side, mark, max(from - left.size, 0))
